@@ -1,0 +1,129 @@
+// A series of weighings: readings, with a blank between every two.
+import ./conversion { Loss, Reading }
+
+pub type ReadingCount = Int where 4 <= it <= 100
+
+// A weighing's place in the series, counting from 0. Blank 0 comes after reading 0.
+pub type Slot = reading(Size) | blank(Size)
+
+// A slot is empty until it's weighed, and again once it's withdrawn. A withdrawn mass isn't kept,
+// so no result can use it.
+pub type Series {
+  pub readonly readings: List<Reading?>,
+  pub readonly blanks: List<Loss?>,
+  pub readonly withdrawals: Size = 0,
+} where 4 <= readings.size <= 100, blanks.size == readings.size - 1
+
+// The weighings of a complete series. Only `Series.close` makes one.
+pub type Closed {
+  pub readonly readings: List<Reading>,
+  pub readonly blanks: List<Loss>,
+  pub readonly withdrawals: Size,
+} where 4 <= readings.size <= 100, blanks.size == readings.size - 1
+
+pub fn Series.new(required: ReadingCount) -> Series {
+  claim result.readings.size == required
+  claim every reading in result.readings { reading is none }
+  claim every blank in result.blanks { blank is none }
+
+  Series { readings: List.filled(required, none), blanks: List.filled(required - 1, none) }
+}
+
+pub spec fn Series.is_complete(self) -> Bool {
+  (every reading in @readings { reading is not none })
+    and (every blank in @blanks { blank is not none })
+}
+
+// Returns the first empty slot, which is the one to weigh next.
+pub fn Series.next_slot(self) -> Slot? {
+  claim (result is none) == @is_complete()
+  claim if result is some(:reading(at)) { at < @readings.size and @readings[at] is none }
+  claim if result is some(:blank(at)) { at < @blanks.size and @blanks[at] is none }
+
+  for at, reading in @readings {
+    if reading is none { return :reading(at) }
+    if at < @blanks.size and @blanks[at] is none { return :blank(at) }
+  }
+
+  none
+}
+
+pub fn Series.record_reading(edit self, at: Size, mass: Reading) {
+  require at < @readings.size, @readings[at] is none
+
+  claim @readings.size == old @readings.size and @blanks == old @blanks
+  claim every i in 0..@readings.size {
+    if i == at { @readings[i] == mass } else { @readings[i] == (old @readings)[i] }
+  }
+
+  @readings[at] = mass
+}
+
+pub fn Series.record_blank(edit self, at: Size, loss: Loss) {
+  require at < @blanks.size, @blanks[at] is none
+
+  claim @blanks.size == old @blanks.size and @readings == old @readings
+  claim every i in 0..@blanks.size {
+    if i == at { @blanks[i] == loss } else { @blanks[i] == (old @blanks)[i] }
+  }
+
+  @blanks[at] = loss
+}
+
+pub fn Series.is_weighed(self, slot: Slot) -> Bool {
+  match slot {
+    :reading(at) => at < @readings.size and @readings[at] is not none
+    :blank(at) => at < @blanks.size and @blanks[at] is not none
+  }
+}
+
+pub fn Series.withdraw(edit self, slot: Slot) {
+  require @is_weighed(slot)
+
+  // That slot is emptied, and no other changes.
+  claim @readings.size == old @readings.size
+  claim every i in 0..@readings.size {
+    if slot == :reading(i) { @readings[i] is none } else { @readings[i] == (old @readings)[i] }
+  }
+
+  claim every i in 0..@blanks.size {
+    if slot == :blank(i) { @blanks[i] is none } else { @blanks[i] == (old @blanks)[i] }
+  }
+
+  match slot {
+    :reading(at) => @readings[at] = none
+    :blank(at) => @blanks[at] = none
+  }
+
+  @withdrawals += 1
+}
+
+// Returns none while any slot is empty.
+pub fn Series.close(self) -> Closed? {
+  claim (result is not none) == @is_complete()
+  claim if result is some(closed) {
+    closed.readings.size == @readings.size
+      and (every i in 0..@readings.size { @readings[i] == closed.readings[i] })
+      and (every i in 0..@blanks.size { @blanks[i] == closed.blanks[i] })
+  }
+
+  if @next_slot() is not none { return none }
+
+  Closed {
+    readings: @readings.map(reading => reading else panic("no slot is empty")),
+    blanks: @blanks.map(blank => blank else panic("no slot is empty")),
+    withdrawals: @withdrawals,
+  }
+}
+
+// Whatever was mistyped, withdrawing it leaves the weighings as if it had never been entered.
+pub fn withdrawal_leaves_no_trace(before: Series, at: Size, mistyped: Reading) -> Bool {
+  require at < before.readings.size, before.readings[at] is none
+
+  claim result
+
+  var after = copy before
+  after.record_reading(at, mistyped)
+  after.withdraw(:reading(at))
+  after.readings == before.readings and after.blanks == before.blanks
+}

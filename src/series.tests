@@ -1,0 +1,44 @@
+// Fills the next slot, and returns it.
+fn Series.weigh(edit self, mass: Reading) -> Slot? {
+  slot = try @next_slot()
+  match slot {
+    :reading(at) => @record_reading(at, mass)
+    :blank(at) => @record_blank(at, mass)
+  }
+
+  slot
+}
+
+test "readings and blanks alternate, and the series closes only after the last" {
+  var series = Series.new(4)
+  order: List<Slot> = [
+    :reading(0),
+    :blank(0),
+    :reading(1),
+    :blank(1),
+    :reading(2),
+    :blank(2),
+    :reading(3),
+  ]
+  for at, slot in order {
+    expect series.close() is none
+    expect series.weigh(Reading(at)) == slot
+  }
+
+  closed = series.close() else panic("the series is complete")
+  expect closed.readings == [0, 2, 4, 6]
+  expect closed.blanks == [1, 3, 5]
+}
+
+test "a withdrawn weighing has to be made again" {
+  var series = Series.new(4)
+  for _ in 0..7 { _ = series.weigh(1) }
+  series.withdraw(:reading(2))
+  series.withdraw(:blank(0))
+
+  expect series.close() is none
+  expect series.weigh(8) == :blank(0)
+  expect series.close() is none
+  expect series.weigh(9) == :reading(2)
+  expect series.close() == Closed { readings: [1, 1, 9, 1], blanks: [8, 1, 1], withdrawals: 2 }
+}
