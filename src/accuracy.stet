@@ -1,0 +1,148 @@
+// The errors of a set of volumes, and the verdict on them. The arithmetic is exact, and each error
+// is rounded away from zero. So it's within a limit just when the unrounded error is.
+import ./conversion { Microliters, Volume }
+
+pub type Percent = Decimal(3)
+
+// A ratio of 1, in the units of a Percent.
+const whole = 100_000
+
+// The table of limits covers these volumes.
+pub type Nominal = Microliters where 1 <= it <= 20_000
+
+pub type Volumes = List<Volume> where 2 <= it.size <= 100
+
+pub data Limits { systematic: Percent, random: Percent }
+
+pub table Verdict | word: Str {
+  pass            | "PASS"
+  fail            | "FAIL"
+}
+
+pub data Accuracy { mean: Microliters, systematic: Percent, random: Percent, limits: Limits }
+
+// From ISO 8655-2:2022, for a single-channel air-displacement pipette at its nominal volume.
+pub fn limits_for(nominal: Nominal) -> Limits {
+  if nominal <= 3 { return Limits { systematic: 2.5, random: 2.0 } }
+  if nominal <= 5 { return Limits { systematic: 2.5, random: 1.5 } }
+  if nominal <= 10 { return Limits { systematic: 1.2, random: 0.8 } }
+  if nominal <= 50 { return Limits { systematic: 1.0, random: 0.5 } }
+  if nominal <= 5000 { return Limits { systematic: 0.8, random: 0.3 } }
+  Limits { systematic: 0.6, random: 0.3 }
+}
+
+spec fn total(volumes: [Volume]) -> Int { volumes.sum(volume => volume.units) }
+
+// The sum of the squared deviations from the mean, times n² so that it's a whole number.
+spec fn scatter(volumes: [Volume]) -> Int {
+  volumes.sum(volume => square(volumes.size * volume.units - total(volumes)))
+}
+
+spec fn square(n: Int) -> Int { n * n }
+
+// |mean - nominal| / nominal <= limit, with the divisions multiplied out.
+pub spec fn is_true_within(volumes: [Volume], nominal: Nominal, limit: Percent) -> Bool {
+  expected = volumes.size * nominal.units
+  -limit.units * expected <= (total(volumes) - expected) * 100_000 <= limit.units * expected
+}
+
+// standard deviation / mean <= limit, squared and with the divisions multiplied out.
+pub spec fn is_precise_within(volumes: [Volume], limit: Percent) -> Bool {
+  scatter(volumes) * square(100_000)
+    <= square(limit.units) * ((volumes.size - 1) * square(total(volumes)))
+}
+
+// Returns how far the mean is from the nominal volume. It's negative if the pipette gives too
+// little.
+fn systematic_error(volumes: Volumes, nominal: Nominal) -> Percent {
+  claim every limit: Percent {
+    (result.abs() <= limit) == is_true_within(volumes, nominal, limit)
+  }
+
+  expected = volumes.size * nominal.units
+  excess = volumes.sum(volume => volume.units) - expected
+  Percent.units(excess.mul_div(whole, expected, :up) else panic("the volumes are bounded"))
+}
+
+// Returns the coefficient of variation, from the sample standard deviation.
+fn random_error(volumes: Volumes) -> Percent {
+  claim every limit: Percent {
+    if limit >= 0 { (result <= limit) == is_precise_within(volumes, limit) }
+  }
+
+  sum = volumes.sum(volume => volume.units)
+  var squares: i128 = 0
+  for at, volume in volumes {
+    invariant squares
+      == volumes[..at].sum(done => square(volumes.size * done.units - total(volumes)))
+
+    deviation = i128(volumes.size * volume.units - sum)
+    squares += deviation * deviation
+  }
+
+  // Equal volumes don't vary, even if they're all 0 and there's no mean to divide by.
+  if squares == 0 { return 0 }
+
+  Percent.units(ceiling_root(squares * whole * whole, (volumes.size - 1) * (i128(sum) * sum)))
+}
+
+// Returns the square root of a fraction, rounded up.
+fn ceiling_root(numerator: i128, denominator: i128) -> Int {
+  require numerator > 0, denominator > 0
+
+  claim every bound: Int {
+    if bound >= 0 {
+      (result <= bound) == (numerator <= square(bound) * denominator)
+    }
+  }
+
+  Int((numerator - 1) / denominator).isqrt() + 1
+}
+
+pub fn Accuracy.of(volumes: Volumes, nominal: Nominal) -> Accuracy {
+  claim result.limits == limits_for(nominal)
+  claim (result.mean.units * volumes.size - total(volumes)).abs() * 2 <= volumes.size
+
+  // A pipette passes just when both of its unrounded errors are within the limits for its volume.
+  claim (result.verdict() == :pass) == meets_limits(volumes, nominal)
+
+  Accuracy {
+    mean: Microliters.units(volumes.sum(volume => volume.units)).div(volumes.size, :half_up),
+    systematic: systematic_error(volumes, nominal),
+    random: random_error(volumes),
+    limits: limits_for(nominal),
+  }
+}
+
+pub spec fn meets_limits(volumes: [Volume], nominal: Nominal) -> Bool {
+  is_true_within(volumes, nominal, limits_for(nominal).systematic)
+    and is_precise_within(volumes, limits_for(nominal).random)
+}
+
+pub fn Accuracy.is_systematic_ok(self) -> Bool { @systematic.abs() <= @limits.systematic }
+
+pub fn Accuracy.is_random_ok(self) -> Bool { @random <= @limits.random }
+
+pub fn Accuracy.verdict(self) -> Verdict {
+  if @is_systematic_ok() and @is_random_ok() { :pass } else { :fail }
+}
+
+// Whatever the table says, a pipette can't pass if it always gives 3% too little or too much.
+pub proof fn a_pipette_that_is_always_off_fails(volumes: Volumes, nominal: Nominal) {
+  require (every volume in volumes { volume.units * 100 <= nominal.units * 97 })
+    or (every volume in volumes { volume.units * 100 >= nominal.units * 103 })
+
+  claim not meets_limits(volumes, nominal)
+
+  prove total(volumes) * 100 <= volumes.size * nominal.units * 97
+    or total(volumes) * 100 >= volumes.size * nominal.units * 103
+}
+
+pub proof fn a_perfect_pipette_passes(volumes: Volumes, nominal: Nominal) {
+  require every volume in volumes { volume == nominal }
+
+  claim meets_limits(volumes, nominal)
+
+  prove total(volumes) == volumes.size * nominal.units
+  prove scatter(volumes) == 0
+}
