@@ -1,0 +1,37 @@
+// Puts the parts together: from a closed series to its volumes, errors and verdict.
+import ./accuracy { Accuracy, Nominal, Verdict, Volumes }
+import ./conversion { Conditions, Loss, ZFactor }
+import ./series { Closed }
+
+// What the technician enters before the first weighing.
+pub data Setup { pipette: Text, nominal: Nominal, conditions: Conditions }
+
+// Only `Assessment.of` makes one, so there's no verdict without a complete series.
+pub type Assessment {
+  pub readonly setup: Setup,
+  pub readonly weighings: Closed,
+  pub readonly z: ZFactor,
+  pub readonly evaporation: Loss,
+  pub readonly volumes: Volumes,
+  pub readonly accuracy: Accuracy,
+}
+  // Each reading gives one volume, and nothing else does.
+  claim @volumes.size == @weighings.readings.size
+  claim every i in 0..@volumes.size {
+    @volumes[i] == conversion.volume(@weighings.readings[i], @evaporation, @z)
+  }
+
+  claim (@accuracy.verdict() == :pass) == accuracy.meets_limits(@volumes, @setup.nominal)
+
+pub fn Assessment.of(setup: Setup, weighings: Closed) -> Assessment {
+  claim result.setup == setup and result.weighings == weighings
+  claim result.evaporation == conversion.mean_loss(weighings.blanks)
+
+  z = setup.conditions.z_factor()
+  evaporation = conversion.mean_loss(weighings.blanks)
+  volumes: Volumes = weighings.readings.map(reading => conversion.volume(reading, evaporation, z))
+  accuracy = Accuracy.of(volumes, setup.nominal)
+  Assessment { setup, weighings, z, evaporation, volumes, accuracy }
+}
+
+pub fn Assessment.verdict(self) -> Verdict { @accuracy.verdict() }

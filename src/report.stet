@@ -1,0 +1,57 @@
+// The results, as the technician sees them.
+import unicode
+import ./accuracy { Percent }
+import ./assessment { Assessment, Setup }
+
+// Prints a decimal as it would be typed, such as 21.5 for 21.50.
+pub fn short<D: Decimal>(number: D) -> Text { number.text().without_trailing_zeros() }
+
+fn signed(error: Percent) -> Text {
+  if error > 0 { "+{error}" } else { "{error}" }
+}
+
+fn standing(is_ok: Bool) -> Text {
+  if is_ok { "within" } else { "OVER" }
+}
+
+pub fn heading(setup: Setup) -> Text {
+  conditions = setup.conditions
+  "Pipette {setup.pipette}, {short(setup.nominal)} µL, at {short(conditions.temperature)} °C, "
+    + "{short(conditions.pressure)} hPa and {short(conditions.humidity)}% humidity"
+}
+
+fn volume_table(assessment: Assessment) -> Text {
+  var rows: List<List<Text>> = [["Reading", "Mass (mg)", "Volume (µL)"]]
+  for at, mass in assessment.weighings.readings {
+    rows.push(["{at + 1}", "{mass}", "{assessment.volumes[at]}"])
+  }
+
+  unicode.format_table(rows, [:right, :right, :right])
+}
+
+fn summary(assessment: Assessment) -> Text {
+  accuracy = assessment.accuracy
+  rows: List<List<Text>> = [
+    ["Z factor", "{assessment.z} µL/mg"],
+    ["Evaporation", "{assessment.evaporation} mg per reading"],
+    ["Withdrawn", assessment.weighings.withdrawals.with_noun("weighing", "weighings")],
+    ["Mean volume", "{accuracy.mean} µL"],
+    [
+      "Systematic error",
+      "{signed(accuracy.systematic)}%, {standing(accuracy.is_systematic_ok())} "
+        + "the limit of ±{short(accuracy.limits.systematic)}%",
+    ],
+    [
+      "Random error (CV)",
+      "{accuracy.random}%, {standing(accuracy.is_random_ok())} "
+        + "the limit of {short(accuracy.limits.random)}%",
+    ],
+    ["Verdict", assessment.verdict().word],
+  ]
+
+  unicode.format_table(rows, [])
+}
+
+pub fn results(assessment: Assessment) -> Text {
+  "{heading(assessment.setup)}\n\n{volume_table(assessment)}\n{summary(assessment)}"
+}

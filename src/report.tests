@@ -1,0 +1,41 @@
+import ./samples { assess }
+
+test "the report of a pipette that passes" {
+  expect results(assess([99.6, 99.8, 99.7, 99.9], 0.02)) == """
+    Pipette P-17, 100 µL, at 21.5 °C, 1013 hPa and 50% humidity
+
+    Reading  Mass (mg)  Volume (µL)
+          1    99.6000      99.9357
+          2    99.8000     100.1363
+          3    99.7000     100.0360
+          4    99.9000     100.2366
+
+    Z factor           1.003169 µL/mg
+    Evaporation        0.0200 mg per reading
+    Withdrawn          0 weighings
+    Mean volume        100.0862 µL
+    Systematic error   +0.087%, within the limit of ±0.8%
+    Random error (CV)  0.130%, within the limit of 0.3%
+    Verdict            PASS
+
+    """
+}
+
+test "the report says which error failed" {
+  too_little = results(assess([98, 98, 98, 98], 0))
+  expect too_little.contains("-1.690%, OVER the limit of ±0.8%")
+  expect too_little.contains("0.000%, within the limit of 0.3%")
+  expect too_little.ends_with("FAIL\n")
+
+  scattered = results(assess([99, 100.4, 99, 100.4], 0))
+  expect scattered.contains("+0.016%, within the limit of ±0.8%")
+  expect scattered.contains("0.811%, OVER the limit of 0.3%")
+  expect scattered.ends_with("FAIL\n")
+}
+
+test "evaporation can decide the verdict either way" {
+  expect assess([98.8, 98.8, 98.8, 98.8], 0).verdict() == :fail
+  expect assess([98.8, 98.8, 98.8, 98.8], 0.1).verdict() == :pass
+  expect assess([100.4, 100.4, 100.4, 100.4], 0).verdict() == :pass
+  expect assess([100.4, 100.4, 100.4, 100.4], 0.1).verdict() == :fail
+}
