@@ -1,9 +1,11 @@
 // Converts a mass of water to its volume, by the gravimetric method of ISO 8655-6.
 
+pub type Hundredths = Decimal(2)
+
 // The formulas below hold for these temperatures and pressures.
-pub type Celsius = Decimal(2) where 0 <= it <= 40
-pub type Hectopascals = Decimal(2) where 600 <= it <= 1100
-pub type Humidity = Decimal(2) where 0 <= it <= 100
+pub type Celsius = Hundredths where 0 <= it <= 40
+pub type Hectopascals = Hundredths where 600 <= it <= 1100
+pub type Humidity = Hundredths where 0 <= it <= 100
 
 pub data Conditions { temperature: Celsius, pressure: Hectopascals, humidity: Humidity }
 

@@ -1,0 +1,26 @@
+// Reads what the technician types. Each function returns none for an answer that it refuses.
+import ./accuracy { Nominal }
+import ./conversion {
+  Celsius, Hectopascals, Humidity, Hundredths, Loss, Microliters, Milligrams, Reading,
+}
+
+pub fn pipette(answer: Str) -> Text? {
+  if answer.is_empty() or answer.chars.any(c => c.is_unsafe_to_print()) { return none }
+  answer
+}
+
+pub fn nominal(answer: Str) -> Nominal? { Nominal.of(try Microliters.read(answer)) }
+
+pub fn temperature(answer: Str) -> Celsius? { Celsius.of(try Hundredths.read(answer)) }
+
+pub fn pressure(answer: Str) -> Hectopascals? { Hectopascals.of(try Hundredths.read(answer)) }
+
+pub fn humidity(answer: Str) -> Humidity? { Humidity.of(try Hundredths.read(answer)) }
+
+pub fn reading(answer: Str) -> Reading? { Reading.of(try Milligrams.read(answer)) }
+
+// A blank is typed as the tared balance shows it, so a loss is negative.
+pub fn blank(answer: Str) -> Loss? {
+  shown = try Milligrams.read(answer)
+  if -100_000 <= shown <= 0 { -shown } else { none }
+}

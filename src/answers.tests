@@ -1,0 +1,27 @@
+test "each range includes its ends, and no more" {
+  expect nominal("1") == 1 and nominal("20000") == 20_000
+  expect nominal(each("0.9999", "20000.0001")) is none
+  expect temperature("0") == 0 and temperature("40") == 40
+  expect temperature(each("-0.01", "40.01")) is none
+  expect pressure("600") == 600 and pressure("1100") == 1100
+  expect pressure(each("599.99", "1100.01", "101.3")) is none
+  expect humidity("0") == 0 and humidity("100") == 100
+  expect humidity(each("-0.01", "100.01")) is none
+  expect reading("0") == 0 and reading("100000") == 100_000
+  expect reading(each("-0.0001", "100000.0001")) is none
+}
+
+test "a reading is never rounded or guessed at" {
+  expect reading("99.8125") == 99.8125
+  expect reading(each("", "99.81255", "99,8", "99.8 mg", "9 9", "nan", "inf", "1e999")) is none
+}
+
+test "a blank is a loss" {
+  expect blank("-0.02") == 0.02 and blank("0") == 0 and blank("-0.00") == 0
+  expect blank(each("0.02", "-100000.0001", "-922337203685477.5808")) is none
+}
+
+test "a pipette's ID is one line of text" {
+  expect pipette("Größe 7, \"old\"") == "Größe 7, \"old\""
+  expect pipette(each("", "a\nb", "a\u{1b}[2J")) is none
+}
