@@ -24,3 +24,5 @@ pub fn blank(answer: Str) -> Loss? {
   shown = try Milligrams.read(answer)
   if -100_000 <= shown <= 0 { -shown } else { none }
 }
+
+pub fn is_withdrawal(answer: Str) -> Bool { answer.lower_ascii() is "w" | "withdraw" }

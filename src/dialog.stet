@@ -18,3 +18,30 @@ pub fn ask(question: Str) -> Text {
     say("That isn't UTF-8 text.")
   }
 }
+
+// Asks until the answer is yes or no. There's no default, so a stray Enter decides nothing.
+pub fn confirm(question: Str) -> Bool {
+  loop {
+    match ask("{question} [y/n]").lower_ascii() {
+      "y" | "yes" => return true
+      "n" | "no" => return false
+      else => say("Enter y or n.")
+    }
+  }
+}
+
+// `key` is what to type for this choice.
+pub data Choice { key: Text, label: Text }
+
+// Returns the index of the choice, or none if the technician backs out.
+pub fn choose(question: Str, choices: [Choice]) -> Size? {
+  claim if succeeds and result is some(at) { at < choices.size }
+
+  for choice in choices { say("  {choice.key.pad_end(4)} {choice.label}") }
+  loop {
+    answer = ask("{question} (Enter for none)").lower_ascii()
+    if answer.is_empty() { return none }
+    if choices.find_where(choice => choice.key == answer) is some(at) { return at }
+    say("Enter one of the codes on the left.")
+  }
+}

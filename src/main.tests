@@ -6,8 +6,8 @@ import ./samples { assess }
 fn in_lab(scene: fn()) { scenarios.run(main, autostart: false, scene) }
 
 const setup = "P-17 100 21.5 1013 50"
-const good_series = "99.6 -0.02 99.8 -0.02 99.7 -0.02 99.9"
-const low_series = "98 0 98 0 98 0 98"
+const good_series = "99.6 -0.02 99.8 -0.02 99.7 -0.02 99.9 y"
+const low_series = "98 0 98 0 98 0 98 y"
 
 // Puts each word on a line of its own.
 fn lines(answers: Str) -> Text { answers.replace(" ", "\n") + "\n" }
@@ -32,7 +32,7 @@ test "ten readings are required unless the command says otherwise" with scenario
   in_lab(() => {
     nine = "{setup}{" 99.7 0".repeat(9)}"
     expect run_command("", input: lines(nine)).exit_code == 3
-    expect run_command("", input: lines("{nine} 99.7")).exit_code == 0
+    expect run_command("", input: lines("{nine} 99.7 y")).exit_code == 0
     expect run_command("--readings {each(3, 101)}").exit_code == 2
   })
 }
@@ -40,10 +40,10 @@ test "ten readings are required unless the command says otherwise" with scenario
 test "a refused answer is asked for again, and doesn't count" with scenarios {
   in_lab(() => {
     result = check_four(
-      " P-17 0 100 70 21.5 101.3 1013 x 50 99,6 -1 99.6 0.02 -0.02 99.8 -0.02 99.7 -0.02  99.9"
+      " P-17 0 100 70 21.5 101.3 1013 x 50 99,6 -1 99.6 0.02 -0.02 99.8 -0.02 99.7 -0.02  99.9 y"
     )
     expect result.exit_code == 0 and result.stdout == good_report()
-    expect result.stderr.count("Enter ") == 9
+    expect result.stderr.count("Enter ") - result.stderr.count("Enter w to withdraw") == 9
   })
 }
 
@@ -57,9 +57,67 @@ test "spaces, CR LF and bytes that aren't text do no harm" with scenarios {
 
 test "there's no verdict if the input ends early" with scenarios {
   answers = "{setup} {good_series}".words().list()
-  given = answers[..each(0..12)].join(" ")
+  given = answers[..each(0..13)].join(" ")
   in_lab(() => {
     result = check_four(given)
     expect result.exit_code == 3 and result.stdout == ""
+  })
+}
+
+test "a withdrawn weighing changes nothing but the count of withdrawals" with scenarios {
+  mistyped = each(
+    "996 w r1 99.6 -0.02 99.8 -0.02 99.7 -0.02 99.9 y",
+    "99.6 -0.02 9.8 -0.02 99.7 W R2 99.8 -0.02 99.9 y",
+    "99.6 -2 99.8 withdraw b1 -0.02 -0.02 99.7 -0.02 99.9 y",
+    "99.6 -0.02 99.8 -0.02 99.7 -0.02 999 n r4 99.9 y",
+  )
+  in_lab(() => {
+    result = check_four("{setup} {mistyped}")
+    expect result.exit_code == 0
+    expect result.stdout == good_report().replace("0 weighings", "1 weighing")
+  })
+}
+
+test "the menu offers only what was weighed, and can be left" with scenarios {
+  in_lab(() => {
+    result = check_four("{setup} w 99.6 -0.02 w r2  99.8 -0.02 99.7 -0.02 99.9  n  y")
+    expect result.stdout == good_report()
+    expect result.stderr.contains("There's nothing to withdraw yet.")
+    expect result.stderr.contains("  r1   Reading 1: 99.6 mg\n  b1   Blank 1: -0.02 mg\nWithdraw")
+    expect result.stderr.contains("Enter one of the codes on the left.")
+  })
+}
+
+type Position = Int where 0 <= it <= 6
+type Step = weigh(u8) | withdraw(Position) | mistype
+
+// The model is a row of seven weighings, in which the even positions are readings.
+test "any run of weighings and withdrawals ends as a model says" (steps: List<Step>)
+    with scenarios {
+  var row = List<Int?>.filled(7, none), typed = Text(setup), withdrawals = 0
+  for step in steps + List.filled(7, Step.weigh(100)) {
+    gap = row.find_where(mass => mass is none)
+    match step {
+      :weigh(mass) => if gap is some(at) {
+        typed += if at % 2 == 0 { " {mass}" } else { " -{mass}" }
+        row[at] = Int(mass)
+      }
+      :withdraw(at) => if row[at] is not none {
+        typed += " {if gap is none { "n" } else { "w" }} {["r", "b"][at % 2]}{at / 2 + 1}"
+        row[at] = none
+        withdrawals += 1
+      }
+      :mistype => typed += " oops"
+    }
+  }
+
+  kept = row.map(mass => "{mass else panic("the last steps fill the row")}")
+  clean = "{kept[0]} -{kept[1]} {kept[2]} -{kept[3]} {kept[4]} -{kept[5]} {kept[6]}"
+  in_lab(() => {
+    result = check_four("{typed} y")
+    expected = check_four("{setup} {clean} y")
+    expect result.exit_code == expected.exit_code and result.exit_code <= 1
+    expect result.stdout
+      == expected.stdout.replace("0 weighings", withdrawals.with_noun("weighing", "weighings"))
   })
 }

@@ -6,6 +6,7 @@ set -eu
 answers() {
   printf '%s\n' P-17 "$1" 21.5 1013 50 "$3"
   for _ in $(seq 2 "$2"); do printf '%s\n' "$4" "$3"; done
+  echo y
 }
 
 # Runs a check with these options, saves what it prints in out and err, and checks its exit code.
