@@ -1,13 +1,11 @@
 // Reads what the technician types. Each function returns none for an answer that it refuses.
 import ./accuracy { Nominal }
+import ./assessment { PipetteId }
 import ./conversion {
   Celsius, Hectopascals, Humidity, Hundredths, Loss, Microliters, Milligrams, Reading,
 }
 
-pub fn pipette(answer: Str) -> Text? {
-  if answer.is_empty() or answer.chars.any(c => c.is_unsafe_to_print()) { return none }
-  answer
-}
+pub fn pipette(answer: Str) -> PipetteId? { PipetteId.of(answer) }
 
 pub fn nominal(answer: Str) -> Nominal? { Nominal.of(try Microliters.read(answer)) }
 

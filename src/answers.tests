@@ -21,7 +21,8 @@ test "a blank is a loss" {
   expect blank(each("0.02", "-100000.0001", "-922337203685477.5808")) is none
 }
 
-test "a pipette's ID is one line of text" {
-  expect pipette("Größe 7, \"old\"") == "Größe 7, \"old\""
-  expect pipette(each("", "a\nb", "a\u{1b}[2J")) is none
+test "no ID can shift a certificate's columns or run as a formula" {
+  expect pipette("Größe 7/B-2") == "Größe 7/B-2"
+  expect pipette(each("", "a\nb", "a\u{1b}[2J", "a,b", "a;=b", "a\"b")) is none
+  expect pipette(each("=1", "+a", "-a", "@a")) is none
 }

@@ -3,8 +3,18 @@ import ./accuracy { Accuracy, Nominal, Verdict, Volumes }
 import ./conversion { Conditions, Loss, ZFactor }
 import ./series { Closed }
 
+// An ID needs no quotes in a CSV, where a crash could leave one open and so spoil later lines. Nor
+// can a spreadsheet take it for a formula.
+pub type PipetteId = Text where is_pipette_id(it)
+
+fn is_pipette_id(text: Str) -> Bool {
+  first = text.get(0) else return false
+  first is not ('=' | '+' | '-' | '@')
+    and not text.chars.any(c => c is ',' | ';' | '"' or c.is_unsafe_to_print())
+}
+
 // What the technician enters before the first weighing.
-pub data Setup { pipette: Text, nominal: Nominal, conditions: Conditions }
+pub data Setup { pipette: PipetteId, nominal: Nominal, conditions: Conditions }
 
 // Only `Assessment.of` makes one, so there's no verdict without a complete series.
 pub type Assessment {

@@ -1,13 +1,15 @@
 // These tests run the real main on a simulated machine.
-import server/scenarios { CommandResult, run_command }
+import server/scenarios {
+  CommandResult, becomes_true, read_file, run_command, set_disk_fault, start_command, write_file,
+}
 import ./report
 import ./samples { assess }
 
 fn in_lab(scene: fn()) { scenarios.run(main, autostart: false, scene) }
 
 const setup = "P-17 100 21.5 1013 50"
-const good_series = "99.6 -0.02 99.8 -0.02 99.7 -0.02 99.9 y"
-const low_series = "98 0 98 0 98 0 98 y"
+const good_series = "99.6 -0.02 99.8 -0.02 99.7 -0.02 99.9 y y"
+const low_series = "98 0 98 0 98 0 98 y y"
 
 // Puts each word on a line of its own.
 fn lines(answers: Str) -> Text { answers.replace(" ", "\n") + "\n" }
@@ -32,7 +34,7 @@ test "ten readings are required unless the command says otherwise" with scenario
   in_lab(() => {
     nine = "{setup}{" 99.7 0".repeat(9)}"
     expect run_command("", input: lines(nine)).exit_code == 3
-    expect run_command("", input: lines("{nine} 99.7 y")).exit_code == 0
+    expect run_command("", input: lines("{nine} 99.7 y y")).exit_code == 0
     expect run_command("--readings {each(3, 101)}").exit_code == 2
   })
 }
@@ -40,7 +42,7 @@ test "ten readings are required unless the command says otherwise" with scenario
 test "a refused answer is asked for again, and doesn't count" with scenarios {
   in_lab(() => {
     result = check_four(
-      " P-17 0 100 70 21.5 101.3 1013 x 50 99,6 -1 99.6 0.02 -0.02 99.8 -0.02 99.7 -0.02  99.9 y"
+      " P-17 0 100 70 21.5 101.3 1013 x 50 99,6 -1 99.6 0.02 -0.02 99.8 -0.02 99.7 -0.02  99.9 y y"
     )
     expect result.exit_code == 0 and result.stdout == good_report()
     expect result.stderr.count("Enter ") - result.stderr.count("Enter w to withdraw") == 9
@@ -61,15 +63,16 @@ test "there's no verdict if the input ends early" with scenarios {
   in_lab(() => {
     result = check_four(given)
     expect result.exit_code == 3 and result.stdout == ""
+    expect read_file("certificates.csv") is none
   })
 }
 
 test "a withdrawn weighing changes nothing but the count of withdrawals" with scenarios {
   mistyped = each(
-    "996 w r1 99.6 -0.02 99.8 -0.02 99.7 -0.02 99.9 y",
-    "99.6 -0.02 9.8 -0.02 99.7 W R2 99.8 -0.02 99.9 y",
-    "99.6 -2 99.8 withdraw b1 -0.02 -0.02 99.7 -0.02 99.9 y",
-    "99.6 -0.02 99.8 -0.02 99.7 -0.02 999 n r4 99.9 y",
+    "996 w r1 99.6 -0.02 99.8 -0.02 99.7 -0.02 99.9 y y",
+    "99.6 -0.02 9.8 -0.02 99.7 W R2 99.8 -0.02 99.9 y y",
+    "99.6 -2 99.8 withdraw b1 -0.02 -0.02 99.7 -0.02 99.9 y y",
+    "99.6 -0.02 99.8 -0.02 99.7 -0.02 999 n r4 99.9 y y",
   )
   in_lab(() => {
     result = check_four("{setup} {mistyped}")
@@ -80,7 +83,7 @@ test "a withdrawn weighing changes nothing but the count of withdrawals" with sc
 
 test "the menu offers only what was weighed, and can be left" with scenarios {
   in_lab(() => {
-    result = check_four("{setup} w 99.6 -0.02 w r2  99.8 -0.02 99.7 -0.02 99.9  n  y")
+    result = check_four("{setup} w 99.6 -0.02 w r2  99.8 -0.02 99.7 -0.02 99.9  n  y y")
     expect result.stdout == good_report()
     expect result.stderr.contains("There's nothing to withdraw yet.")
     expect result.stderr.contains("  r1   Reading 1: 99.6 mg\n  b1   Blank 1: -0.02 mg\nWithdraw")
@@ -114,10 +117,90 @@ test "any run of weighings and withdrawals ends as a model says" (steps: List<St
   kept = row.map(mass => "{mass else panic("the last steps fill the row")}")
   clean = "{kept[0]} -{kept[1]} {kept[2]} -{kept[3]} {kept[4]} -{kept[5]} {kept[6]}"
   in_lab(() => {
-    result = check_four("{typed} y")
-    expected = check_four("{setup} {clean} y")
+    result = check_four("{typed} y y")
+    expected = check_four("{setup} {clean} y y")
     expect result.exit_code == expected.exit_code and result.exit_code <= 1
     expect result.stdout
       == expected.stdout.replace("0 weighings", withdrawals.with_noun("weighing", "weighings"))
+  })
+}
+
+// Returns each line's pipette and verdict, starting with the header's.
+fn certified(file: Str = "certificates.csv") -> List<Text> {
+  (read_file(file) else "").lines().map(line => {
+    cells = line.split(',').list()
+    "{cells.get(1) else ""} {cells.get(15) else ""}"
+  })
+}
+
+test "each confirmed verdict adds a certificate" with scenarios {
+  in_lab(() => {
+    expect check_four("{setup} {good_series}").exit_code == 0
+    expect check_four("P-18 100 21.5 1013 50 {low_series}").exit_code == 1
+    elsewhere = "--readings 4 --certificates other.csv"
+    expect run_command(elsewhere, input: lines("{setup} {low_series}")).exit_code == 1
+
+    expect certified() == ["pipette verdict", "P-17 PASS", "P-18 FAIL"]
+    expect certified("other.csv") == ["pipette verdict", "P-17 FAIL"]
+  })
+}
+
+test "a verdict that isn't confirmed isn't saved" with scenarios {
+  answer = each("n", "", "w")
+  in_lab(() => {
+    result = check_four("{setup} {good_series.trim_suffix("y")}{answer}")
+    expect result.exit_code == 3 and result.stdout == good_report()
+    expect read_file("certificates.csv") is none
+  })
+}
+
+test "a save that fails shows the certificate, and can be given up" with scenarios {
+  in_lab(() => {
+    set_disk_fault(:full)
+    result = check_four("{setup} {good_series} n")
+    expect result.exit_code == 3 and result.stderr.contains(",0.130,0.3,PASS")
+    expect certified().is_empty()
+  })
+}
+
+test "a save that fails can be tried again" with scenarios {
+  in_lab(() => {
+    set_disk_fault(:full)
+    process = start_command("--readings 4")
+    process.type_text(lines("{setup} {good_series}"))
+    expect becomes_true(5s, () => process.stderr().contains("couldn't be saved"))
+
+    set_disk_fault(:ok)
+    process.type_text("y\n")
+    expect process.wait_for_exit(5s) == 0
+    expect certified() == ["pipette verdict", "P-17 PASS"]
+  })
+}
+
+test "two benches can share a file" with scenarios {
+  in_lab(
+    () => scenarios.check_concurrent(
+      "--readings 4",
+      "--readings 4",
+      busy: ["busy"],  // A save gives up if the file stays locked for ten seconds.
+      first_input: lines("P-1 100 21.5 1013 50 {good_series}"),
+      second_input: lines("P-2 100 21.5 1013 50 {good_series}"),
+    )
+  )
+}
+
+test "a crash or a failing disk harms no other certificate" with scenarios {
+  in_lab(() => {
+    expect check_four("P-1 100 21.5 1013 50 {low_series}").exit_code == 1
+    before = read_file("certificates.csv") else panic("it was just saved")
+
+    var exit_code: Int? = none
+    simulate(() => { exit_code = check_four("{setup} {good_series}").exit_code })
+    scenarios.power_loss()
+    expect check_four("P-3 100 21.5 1013 50 {low_series}").exit_code == 1
+
+    expect scenarios.read_file_bytes("certificates.csv")?.starts_with(before) == true
+    expect certified().last() == "P-3 FAIL"
+    if exit_code == 0 { expect certified().has("P-17 PASS") }
   })
 }

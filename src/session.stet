@@ -16,7 +16,7 @@ fn ask_until_valid<T: Owned>(question: Str, hint: Str, parse: fn(Str) -> T?) -> 
 fn ask_setup() -> Setup {
   pipette = ask_until_valid(
     "Pipette ID",
-    "Enter the serial number or name that the certificate should have, on one line.",
+    "Enter a serial number or a name, without , ; or \" and not starting with = + - or @.",
     answers.pipette,
   )
   nominal = ask_until_valid(

@@ -6,7 +6,7 @@ set -eu
 answers() {
   printf '%s\n' P-17 "$1" 21.5 1013 50 "$3"
   for _ in $(seq 2 "$2"); do printf '%s\n' "$4" "$3"; done
-  echo y
+  printf 'y\ny\n'
 }
 
 # Runs a check with these options, saves what it prints in out and err, and checks its exit code.
@@ -34,6 +34,19 @@ expect_text out 'Mean volume        200633.8000 µL'
 
 answers 100 9 99.7 -0.02 | expect_exit 3
 test ! -s out
+
+test "$(cut -d, -f16 certificates.csv | paste -sd " ")" = 'verdict PASS FAIL'
+
+answers 100 10 99.7 -0.02 | expect_exit 3 --certificates missing/lab.csv
+expect_text err 'no such file or folder'
+
+# Twenty checks that finish together each get a whole line, under one header.
+for _ in $(seq 20); do
+  answers 100 10 99.7 -0.02 | "$PROGRAM" --certificates lab.csv > /dev/null 2>&1 &
+done
+wait
+test "$(wc -l < lab.csv)" -eq 21
+test "$(grep -c '^[^,]*,P-17,100,.*,PASS$' lab.csv)" -eq 20
 
 expect_exit 0 --help
 expect_text out usage

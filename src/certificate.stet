@@ -1,0 +1,37 @@
+// The file of certificates, which is a CSV with a line for each confirmed check.
+import io
+import time
+import ./assessment { Assessment }
+import ./report { short }
+
+// The verdict has to stay last, so that a line that a crash cut short has none.
+const header = "time,pipette,nominal_ul,temperature_c,pressure_hpa,humidity_percent,"
+  + "readings,withdrawn,z_factor,evaporation_mg,mean_ul,"
+  + "systematic_percent,systematic_limit_percent,cv_percent,cv_limit_percent,verdict\n"
+
+pub fn line(assessment: Assessment, now: Moment) -> Text {
+  setup = assessment.setup
+  accuracy = assessment.accuracy
+  cells: List<Text> = [
+    time.Timestamp.of(now).format_fixed(0),
+    setup.pipette,
+    short(setup.nominal),
+    short(setup.conditions.temperature),
+    short(setup.conditions.pressure),
+    short(setup.conditions.humidity),
+    "{assessment.volumes.size}",
+    "{assessment.weighings.withdrawals}",
+    "{assessment.z}",
+    "{assessment.evaporation}",
+    "{accuracy.mean}",
+    "{accuracy.systematic}",
+    short(accuracy.limits.systematic),
+    "{accuracy.random}",
+    short(accuracy.limits.random),
+    assessment.verdict().word,
+  ]
+
+  cells.join(",") + "\n"
+}
+
+pub fn save(file: Path, certificate: Str) { io.append_lines(file, certificate, header, wait: 10s) }
