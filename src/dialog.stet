@@ -1,28 +1,61 @@
-// Asks the technician questions. They go to standard error, which leaves standard output for the
-// report.
+// Asks the technician questions: with a line editor and menus on a terminal, and otherwise as plain
+// lines. They go to standard error, which leaves standard output for the report. A question
+// fails with Interrupted at Ctrl-C or at the end of the input.
 import io
+import screen_io { Interrupted, ScreenIo }
 import system
+import terminal { NoTerminal }
 import unicode
+import extra/prompt
 
-// The technician has left without finishing.
-pub data Abandoned {}
+// `key` is what to type for this choice where there's no terminal.
+pub data Choice { key: Text, label: Text }
 
 pub fn say(message: Str) { io.print_error(message) }
 
+// Returns none if there's no terminal to ask on. Answers that are piped in always come first.
+fn on_terminal<R: Owned>(f: fn(terminal.PromptIo) -> R fails Interrupted) -> R? {
+  if not Terminal.is_terminal(:input) { return none }
+
+  terminal.prompt(f) catch NoTerminal(_) { return none }
+}
+
 // Returns the answer, without the spaces around it.
 pub fn ask(question: Str) -> Text {
+  var input = prompt.Input.new("{question}: ", [])
+  typed =
+    on_terminal(screen => with ScreenIo = screen { input.read() }) else return ask_plainly(question)
+  :text(answer) = typed else fail Interrupted {}
+  unicode.trim(answer)
+}
+
+// Asks until the answer is yes or no. There's no default, so a stray Enter decides nothing.
+pub fn confirm(question: Str) -> Bool {
+  on_terminal(screen => with ScreenIo = screen { prompt.confirm(question, none) })
+    else confirm_plainly(question)
+}
+
+// Returns the index of the choice, or none if the technician backs out. The cursor starts on the
+// last choice.
+pub fn choose(question: Str, choices: [Choice]) -> Size? {
+  var menu = prompt.Menu.new("{question} (Esc for none)", choices.map(choice => choice.label))
+  menu.set_cursor(choices.size - 1)
+  on_terminal(screen => with ScreenIo = screen { menu.select() })
+    else choose_plainly(question, choices)
+}
+
+fn ask_plainly(question: Str) -> Text {
   loop {
     _ = Stderr.write("{question}: ".bytes)
-    line = io.read_stdin_line(system.no_limit) else fail Abandoned {}
+    line = io.read_stdin_line(system.no_limit) else fail Interrupted {}
     if line.utf8() is some(answer) { return unicode.trim(answer) }
     say("That isn't UTF-8 text.")
   }
 }
 
-// Asks until the answer is yes or no. There's no default, so a stray Enter decides nothing.
-pub fn confirm(question: Str) -> Bool {
+fn confirm_plainly(question: Str) -> Bool {
   loop {
-    match ask("{question} [y/n]").lower_ascii() {
+    match ask_plainly("{question} [y/n]").lower_ascii() {
       "y" | "yes" => return true
       "n" | "no" => return false
       else => say("Enter y or n.")
@@ -30,16 +63,10 @@ pub fn confirm(question: Str) -> Bool {
   }
 }
 
-// `key` is what to type for this choice.
-pub data Choice { key: Text, label: Text }
-
-// Returns the index of the choice, or none if the technician backs out.
-pub fn choose(question: Str, choices: [Choice]) -> Size? {
-  claim if succeeds and result is some(at) { at < choices.size }
-
+fn choose_plainly(question: Str, choices: [Choice]) -> Size? {
   for choice in choices { say("  {choice.key.pad_end(4)} {choice.label}") }
   loop {
-    answer = ask("{question} (Enter for none)").lower_ascii()
+    answer = ask_plainly("{question} (Enter for none)").lower_ascii()
     if answer.is_empty() { return none }
     if choices.find_where(choice => choice.key == answer) is some(at) { return at }
     say("Enter one of the codes on the left.")

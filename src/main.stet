@@ -1,10 +1,12 @@
 // The command line, the saving of a confirmed verdict, and the exit codes.
 import cli
 import io
+import screen_io { Interrupted }
+import system
 import ./accuracy { Verdict }
 import ./assessment { Assessment }
 import ./certificate
-import ./dialog { Abandoned }
+import ./dialog
 import ./report
 import ./series { ReadingCount }
 import ./session
@@ -22,6 +24,9 @@ data Options {
 Options is cli.Cli {
   readings as "--readings N", certificates as "--certificates FILE"
 }
+
+// The technician chose not to save the certificate.
+data Declined {}
 
 fn confirm_verdict(assessment: Assessment) -> Bool {
   claim if succeeds and result { dialog.confirm returned true }
@@ -41,7 +46,7 @@ fn save_with_retries(file: Path, line: Str) {
       dialog.say("This certificate couldn't be saved: {e}\n{line}")
     }
 
-    if not dialog.confirm("Try again?") { fail Abandoned {} }
+    if not dialog.confirm("Try again?") { fail Declined {} }
   }
 }
 
@@ -51,7 +56,7 @@ fn run(options: Options) -> Verdict {
   file: Path = options.certificates?.path() else "certificates.csv"
   assessment = session.check_pipette(options.readings)
   io.write_stdout("\n{report.results(assessment)}\n")
-  if not confirm_verdict(assessment) { fail Abandoned {} }
+  if not confirm_verdict(assessment) { fail Declined {} }
 
   save_with_retries(file, certificate.line(assessment, Clock.now()))
   assessment.verdict()
@@ -61,8 +66,10 @@ fn main() -> u8 {
   options = cli.read<Options>("pipette-check") catch e { return cli.report(e) }
   verdict = run(options) catch e {
     return match e {
-      Abandoned(_) => io.report(3, "pipette-check: stopped without saving a certificate")
+      Declined(_) | Interrupted(_) =>
+        io.report(3, "pipette-check: stopped without saving a certificate")
       io.Error(error) => io.report(3, "pipette-check: no certificate was saved: {error}")
+      system.FsError(error) => io.report(3, "pipette-check: the terminal failed: {error}")
     }
   }
 

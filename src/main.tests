@@ -1,6 +1,7 @@
 // These tests run the real main on a simulated machine.
+import extra/tui
 import server/scenarios {
-  CommandResult, becomes_true, read_file, run_command, set_disk_fault, start_command, write_file,
+  CommandResult, HostProcess, becomes_true, read_file, run_command, set_disk_fault, start_command,
 }
 import ./report
 import ./samples { assess }
@@ -202,5 +203,87 @@ test "a crash or a failing disk harms no other certificate" with scenarios {
     expect scenarios.read_file_bytes("certificates.csv")?.starts_with(before) == true
     expect certified().last() == "P-3 FAIL"
     if exit_code == 0 { expect certified().has("P-17 PASS") }
+  })
+}
+
+fn screen(process: HostProcess) -> Text {
+  var pane = tui.Pane.new(80, 24, 0)
+  _ = pane.push(process.terminal_output().bytes)
+  pane.frame(0).text()
+}
+
+// Types the keys, and waits for the screen to show the text.
+fn press(process: HostProcess, keys: Str, expected: Str) {
+  process.type_text(keys)
+  expect becomes_true(5s, () => screen(process).contains(expected))
+}
+
+fn start_on_terminal(variables: Str = "") -> HostProcess {
+  process = start_command("{variables} --readings 4", has_terminal: true)
+  press(process, "", "Pipette ID:")
+  press(process, "P-17\r100\r21.5\r1013\r50\r", "Reading 1 of 4")
+  process
+}
+
+test "on a terminal, a weighing is withdrawn from a menu" with scenarios {
+  in_lab(() => {
+    process = start_on_terminal()
+    press(process, "996\r-0.02\rw\r", "Withdraw which weighing?")
+    press(process, "\u{1b}[A\r", "Reading 1: 996 mg is withdrawn.")
+    press(process, "99.6\r99.8\r-0.02\r99.7\r-0.02\r9.9\r", "Close the series?")
+    press(process, "n\r", "Reading 4: 9.9 mg")
+    press(process, "\r", "Reading 4: 9.9 mg is withdrawn.")
+    press(process, "99.9\ry\r", "Confirm the verdict PASS")
+    expect screen(process).contains("100.0862 µL")
+
+    press(process, "\r", "Confirm the verdict PASS")
+    expect process.wait_for_exit(1s) is none
+    press(process, "y\r", "The certificate is saved")
+    expect process.wait_for_exit(5s) == 0
+    expect certified() == ["pipette verdict", "P-17 PASS"]
+  })
+}
+
+test "Esc leaves the menu with nothing withdrawn" with scenarios {
+  in_lab(() => {
+    process = start_on_terminal()
+    press(process, "99.6\rw\r", "Withdraw which weighing?")
+    press(process, "\u{1b}", "")
+    scenarios.wait(1s)
+    press(process, "-0.02\r", "Reading 2 of 4")
+    expect not screen(process).contains("is withdrawn")
+  })
+}
+
+test "Ctrl-C and Ctrl-D stop without a certificate" with scenarios {
+  key = each("\u{3}", "\u{4}")
+  (keys, question) = each(
+    ("99.6\r", "Blank 1 of 3"),
+    ("99.6\rw\r", "Withdraw which"),
+    ("99.6\r0\r99.6\r0\r99.6\r0\r99.6\ry\r", "Confirm the verdict"),
+  )
+  in_lab(() => {
+    process = start_on_terminal()
+    press(process, keys, question)
+    press(process, key, "stopped without saving a certificate")
+    expect process.wait_for_exit(5s) == 3
+    expect read_file("certificates.csv") is none
+  })
+}
+
+test "a dumb terminal gets plain lines" with scenarios {
+  in_lab(() => {
+    process = start_on_terminal("TERM=dumb")
+    press(process, "99.6\rw\r", "r1   Reading 1: 99.6 mg")
+    process.close_input()
+    expect process.wait_for_exit(5s) == 3
+  })
+}
+
+test "piped answers are used even where there's a terminal" with scenarios {
+  in_lab(() => {
+    answers = lines("{setup} {good_series}")
+    process = start_command("--readings 4", piped_input: answers.bytes, has_terminal: true)
+    expect process.wait_for_exit(5s) == 0
   })
 }
