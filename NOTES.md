@@ -19,3 +19,26 @@
 4. Raising the evaporation correction never lowers a computed volume.
 5. A certificate is saved only for a verdict that I confirmed, and it says what I was shown.
 6. Saving a certificate never harms the ones that are already in the file.
+
+## Other rules
+- An answer that's out of range, or has too many decimal places, is refused and asked for again.
+  It's never rounded, and a decimal comma isn't accepted.
+- The water is from 0 to 40 °C, the pressure from 600 to 1100 hPa and the humidity from 0 to 100%,
+  each with up to 2 decimal places. A mass is at most 100 g, with up to 4 decimal places in mg.
+- A reading of 0 is valid, since a pipette that delivers nothing has to fail. No reading is dropped
+  as an outlier.
+- Volumes are rounded to 0.0001 µL before the errors are worked out. The errors are shown rounded
+  away from zero, so one that looks within its limit is. An error exactly at its limit passes.
+- Volumes that are all 0 have a random error of 0.
+- No result is shown until the series is closed, and nothing can be withdrawn after that.
+- The report and the certificate count the withdrawals, of readings and blanks together.
+- The conditions can't be changed once they're entered.
+- A yes-or-no question has no default.
+- With no terminal, the menu lists codes such as `r3` and `b2`, and an empty line leaves it.
+- A pipette's ID can't be empty, contain `,`, `;`, `"` or a control character, or start with `=`,
+  `+`, `-` or `@`.
+- A certificate's time is when the verdict was confirmed, in UTC.
+- If a save fails, or the file stays locked for ten seconds, the line is shown and the technician
+  can try again.
+- A crash during a save can leave part of a line. Only a line that ends in PASS or FAIL is a
+  certificate.

@@ -127,7 +127,7 @@ pub fn Accuracy.verdict(self) -> Verdict {
   if @is_systematic_ok() and @is_random_ok() { :pass } else { :fail }
 }
 
-// Whatever the table says, a pipette can't pass if it always gives 3% too little or too much.
+// No row of the table may let a pipette pass if it always gives 3% too little, or 3% too much.
 pub proof fn a_pipette_that_is_always_off_fails(volumes: Volumes, nominal: Nominal) {
   require (every volume in volumes { volume.units * 100 <= nominal.units * 97 })
     or (every volume in volumes { volume.units * 100 >= nominal.units * 103 })

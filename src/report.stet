@@ -14,7 +14,7 @@ fn standing(is_ok: Bool) -> Text {
   if is_ok { "within" } else { "OVER" }
 }
 
-pub fn heading(setup: Setup) -> Text {
+fn heading(setup: Setup) -> Text {
   conditions = setup.conditions
   "Pipette {setup.pipette}, {short(setup.nominal)} µL, at {short(conditions.temperature)} °C, "
     + "{short(conditions.pressure)} hPa and {short(conditions.humidity)}% humidity"
