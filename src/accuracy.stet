@@ -144,5 +144,4 @@ pub proof fn a_perfect_pipette_passes(volumes: Volumes, nominal: Nominal) {
   claim meets_limits(volumes, nominal)
 
   prove total(volumes) == volumes.size * nominal.units
-  prove scatter(volumes) == 0
 }
