@@ -52,12 +52,37 @@ pub spec fn is_precise_within(volumes: [Volume], limit: Percent) -> Bool {
     <= square(limit.units) * ((volumes.size - 1) * square(total(volumes)))
 }
 
+// The mean, to the nearest 0.0001 µL.
+pub spec fn is_mean(mean: Microliters, volumes: [Volume]) -> Bool {
+  (mean.units * volumes.size - total(volumes)).abs() * 2 <= volumes.size
+}
+
+// (mean - nominal) / nominal, with its sign, rounded away from zero to 0.001%.
+pub spec fn is_systematic_error(error: Percent, volumes: [Volume], nominal: Nominal) -> Bool {
+  expected = volumes.size * nominal.units
+  excess = (total(volumes) - expected) * 100_000
+  if excess >= 0 {
+    (error.units - 1) * expected < excess <= error.units * expected
+  } else {
+    error.units * expected <= excess < (error.units + 1) * expected
+  }
+}
+
+// The tightest limit that the volumes meet, which is their random error rounded up to 0.001%.
+pub spec fn is_random_error(error: Percent, volumes: [Volume]) -> Bool {
+  error >= 0
+    and is_precise_within(volumes, error)
+    and (error == 0 or not is_precise_within(volumes, Percent.units(error.units - 1)))
+}
+
 // Returns how far the mean is from the nominal volume. It's negative if the pipette gives too
 // little.
 fn systematic_error(volumes: Volumes, nominal: Nominal) -> Percent {
   claim every limit: Percent {
     (result.abs() <= limit) == is_true_within(volumes, nominal, limit)
   }
+
+  claim is_systematic_error(result, volumes, nominal)
 
   expected = volumes.size * nominal.units
   excess = volumes.sum(volume => volume.units) - expected
@@ -69,6 +94,8 @@ fn random_error(volumes: Volumes) -> Percent {
   claim every limit: Percent {
     if limit >= 0 { (result <= limit) == is_precise_within(volumes, limit) }
   }
+
+  claim is_random_error(result, volumes)
 
   sum = volumes.sum(volume => volume.units)
   var squares: i128 = 0
@@ -101,7 +128,9 @@ fn ceiling_root(numerator: i128, denominator: i128) -> Int {
 
 pub fn Accuracy.of(volumes: Volumes, nominal: Nominal) -> Accuracy {
   claim result.limits == limits_for(nominal)
-  claim (result.mean.units * volumes.size - total(volumes)).abs() * 2 <= volumes.size
+  claim is_mean(result.mean, volumes)
+  claim is_systematic_error(result.systematic, volumes, nominal)
+  claim is_random_error(result.random, volumes)
 
   // A pipette passes just when both of its unrounded errors are within the limits for its volume.
   claim (result.verdict() == :pass) == meets_limits(volumes, nominal)

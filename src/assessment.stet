@@ -25,17 +25,25 @@ pub type Assessment {
   pub readonly volumes: Volumes,
   pub readonly accuracy: Accuracy,
 }
+  // The corrections are those of this check's own conditions and blanks.
+  claim @z == @setup.conditions.z_factor()
+  claim @evaporation == conversion.mean_loss(@weighings.blanks)
+
   // Each reading gives one volume, and nothing else does.
   claim @volumes.size == @weighings.readings.size
   claim every i in 0..@volumes.size {
     @volumes[i] == conversion.volume(@weighings.readings[i], @evaporation, @z)
   }
 
+  // Every figure is that of these volumes, and the limits are those of this pipette.
+  claim accuracy.is_mean(@accuracy.mean, @volumes)
+  claim accuracy.is_systematic_error(@accuracy.systematic, @volumes, @setup.nominal)
+  claim accuracy.is_random_error(@accuracy.random, @volumes)
+  claim @accuracy.limits == accuracy.limits_for(@setup.nominal)
   claim (@accuracy.verdict() == :pass) == accuracy.meets_limits(@volumes, @setup.nominal)
 
 pub fn Assessment.of(setup: Setup, weighings: Closed) -> Assessment {
   claim result.setup == setup and result.weighings == weighings
-  claim result.evaporation == conversion.mean_loss(weighings.blanks)
 
   z = setup.conditions.z_factor()
   evaporation = conversion.mean_loss(weighings.blanks)
@@ -44,4 +52,8 @@ pub fn Assessment.of(setup: Setup, weighings: Closed) -> Assessment {
   Assessment { setup, weighings, z, evaporation, volumes, accuracy }
 }
 
-pub fn Assessment.verdict(self) -> Verdict { @accuracy.verdict() }
+pub fn Assessment.verdict(self) -> Verdict {
+  claim (result == :pass) == accuracy.meets_limits(@volumes, @setup.nominal)
+
+  @accuracy.verdict()
+}

@@ -1,3 +1,5 @@
+import ./textbook
+
 fn z_at(temperature: Celsius, pressure: Hectopascals, humidity: Humidity = 50) -> F64 {
   F64(Conditions { temperature, pressure, humidity }.z_factor())
 }
@@ -22,6 +24,23 @@ test "the Z factor rounds to the usual four-place table" {
   expect z_at(20, 1013).to_fixed(4) == "1.0029"
   expect z_at(25, 1013).to_fixed(4) == "1.0040"
   expect z_at(30, 1013).to_fixed(4) == "1.0054"
+}
+
+test "the densities and the Z factor agree with other formulas" (conditions: Conditions) {
+  t = F64(conditions.temperature)
+  (pressure, humidity) = (F64(conditions.pressure), F64(conditions.humidity))
+  expect water_density(conditions.temperature).is_near(textbook.water_density(t), 0.004)
+  expect air_density(conditions).is_near(textbook.air_density(t, pressure, humidity), 0.002)
+  expect F64(conditions.z_factor())
+    .is_near(textbook.z_factor(t, pressure, humidity), textbook.z_tolerance)
+}
+
+// At one temperature, Z rises with the pressure and falls with the humidity, so these are its ends.
+test "every temperature has a Z factor, in the thinnest air and the densest" {
+  for hundredths in 0..=4000 {
+    temperature = Hundredths.units(hundredths)
+    expect 1.0004 < z_at(temperature, 600, 100) < z_at(temperature, 1100, 0) < 1.009
+  }
 }
 
 test "the extreme conditions have a Z factor" {

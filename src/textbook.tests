@@ -1,0 +1,28 @@
+// A plain model of the method, in floats, for tests to compare the program with. It shares no code
+// with the program, and its densities come from other formulas, so one slip can't be in both.
+
+// Kell's formula (1975), in kg/m³. It takes a temperature on the scale of 1968.
+pub fn water_density(celsius: F64) -> F64 {
+  t = 1.00024 * celsius
+  numerator = 999.83952
+    + 16.945176 * t
+    - 7.9870401e-3 * t.powi(2)
+    - 46.170461e-6 * t.powi(3)
+    + 105.56302e-9 * t.powi(4)
+    - 280.54253e-12 * t.powi(5)
+  numerator / (1.0 + 16.879850e-3 * t)
+}
+
+// The ideal gas law, with Magnus's formula for the pressure of the water vapor.
+pub fn air_density(celsius: F64, hectopascals: F64, humidity: F64) -> F64 {
+  vapor = humidity / 100.0 * 6.112 * (17.62 * celsius / (243.12 + celsius)).exp()
+  100.0 * (hectopascals - 0.378 * vapor) / (287.05 * (273.15 + celsius))
+}
+
+pub fn z_factor(celsius: F64, hectopascals: F64, humidity: F64) -> F64 {
+  air = air_density(celsius, hectopascals, humidity)
+  1000.0 / (water_density(celsius) - air) * (8000.0 - air) / 8000.0
+}
+
+// The two sets of formulas differ by up to 0.0000048 in Z, and the program rounds it to 6 places.
+pub const z_tolerance = 0.0000055
