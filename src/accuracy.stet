@@ -52,9 +52,9 @@ pub spec fn is_precise_within(volumes: [Volume], limit: Percent) -> Bool {
     <= square(limit.units) * ((volumes.size - 1) * square(total(volumes)))
 }
 
-// The mean, to the nearest 0.0001 µL.
+// The mean, to the nearest 0.0001 µL. A tie goes up.
 pub spec fn is_mean(mean: Microliters, volumes: [Volume]) -> Bool {
-  (mean.units * volumes.size - total(volumes)).abs() * 2 <= volumes.size
+  -volumes.size < (mean.units * volumes.size - total(volumes)) * 2 <= volumes.size
 }
 
 // (mean - nominal) / nominal, with its sign, rounded away from zero to 0.001%.

@@ -27,7 +27,7 @@ pub type Assessment {
 }
   // The corrections are those of this check's own conditions and blanks.
   claim @z == @setup.conditions.z_factor()
-  claim @evaporation == conversion.mean_loss(@weighings.blanks)
+  claim conversion.is_mean_loss(@evaporation, @weighings.blanks)
 
   // Each reading gives one volume, and nothing else does.
   claim @volumes.size == @weighings.readings.size
@@ -56,4 +56,31 @@ pub fn Assessment.verdict(self) -> Verdict {
   claim (result == :pass) == accuracy.meets_limits(@volumes, @setup.nominal)
 
   @accuracy.verdict()
+}
+
+// Raising the loss of one blank, or of several, lowers no volume in the series, and nor their mean.
+pub proof fn larger_losses_never_lower_a_volume(less: Assessment, more: Assessment) {
+  require less.setup.conditions == more.setup.conditions
+  require less.weighings.readings == more.weighings.readings
+  require every i in 0..less.weighings.blanks.size {
+    less.weighings.blanks[i] <= more.weighings.blanks[i]
+  }
+
+  claim less.evaporation <= more.evaporation
+  claim every i in 0..less.volumes.size { less.volumes[i] <= more.volumes[i] }
+  claim less.accuracy.mean <= more.accuracy.mean
+
+  conversion.larger_losses_never_lower_the_mean(
+    less.weighings.blanks, more.weighings.blanks, less.evaporation, more.evaporation,
+  )
+  prove every i in 0..less.volumes.size { less.volumes[i] <= more.volumes[i] } by {
+    conversion.more_evaporation_never_lowers_a_volume(
+      less.weighings.readings[i],
+      less.evaporation,
+      more.evaporation,
+      less.z,
+    )
+  }
+
+  prove less.volumes.sum(volume => volume.units) <= more.volumes.sum(volume => volume.units)
 }

@@ -47,14 +47,32 @@ pub fn Conditions.z_factor(self) -> ZFactor {
   Ratio.from_float(z, :half_even) else panic("the Z factor is close to 1")
 }
 
+// The mean, to the nearest 0.0001 mg. A tie goes up.
+pub spec fn is_mean_loss(mean: Loss, blanks: [Loss]) -> Bool {
+  -blanks.size < (mean.units * blanks.size - blanks.sum(loss => loss.units)) * 2 <= blanks.size
+}
+
 // Returns the correction for evaporation, which is the mean loss of the blanks.
 pub fn mean_loss(blanks: [Loss]) -> Loss {
   require blanks.size > 0
 
-  // It's the mean, to the nearest 0.0001 mg.
-  claim (result.units * blanks.size - blanks.sum(loss => loss.units)).abs() * 2 <= blanks.size
+  claim is_mean_loss(result, blanks)
 
   Milligrams.units(blanks.sum(loss => loss.units)).div(blanks.size, :half_up)
+}
+
+pub proof fn larger_losses_never_lower_the_mean(
+  less: [Loss],
+  more: [Loss],
+  mean_of_less: Loss,
+  mean_of_more: Loss,
+) {
+  require less.size == more.size, every i in 0..less.size { less[i] <= more[i] }
+  require is_mean_loss(mean_of_less, less), is_mean_loss(mean_of_more, more)
+
+  claim mean_of_less <= mean_of_more
+
+  prove less.sum(loss => loss.units) <= more.sum(loss => loss.units)
 }
 
 pub fn volume(reading: Reading, evaporation: Loss, z: ZFactor) -> Volume {
