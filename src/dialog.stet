@@ -64,6 +64,13 @@ fn confirm_plainly(question: Str) -> Bool {
 }
 
 fn choose_plainly(question: Str, choices: [Choice]) -> Size? {
+  claim if succeeds {
+    last ask_plainly returned answer and match result {
+      some(at) => at < choices.size and choices[at].key == answer.lower_ascii()
+      none => answer.is_empty()
+    }
+  }
+
   for choice in choices { say("  {choice.key.pad_end(4)} {choice.label}") }
   loop {
     answer = ask_plainly("{question} (Enter for none)").lower_ascii()

@@ -1,5 +1,5 @@
 // A series of weighings: readings, with a blank between every two.
-import ./conversion { Loss, Reading }
+import ./conversion { Loss, Milligrams, Reading }
 
 pub type ReadingCount = Int where 4 <= it <= 100
 
@@ -22,7 +22,7 @@ pub type Closed {
 } where 4 <= readings.size <= 100, blanks.size == readings.size - 1
 
 pub fn Series.new(required: ReadingCount) -> Series {
-  claim result.readings.size == required
+  claim result.readings.size == required and result.withdrawals == 0
   claim every reading in result.readings { reading is none }
   claim every blank in result.blanks { blank is none }
 
@@ -32,6 +32,21 @@ pub fn Series.new(required: ReadingCount) -> Series {
 pub spec fn Series.is_complete(self) -> Bool {
   (every reading in @readings { reading is not none })
     and (every blank in @blanks { blank is not none })
+}
+
+// Returns a slot's reading or loss, or none if it's empty or isn't in this series.
+pub spec fn Series.mass(self, slot: Slot) -> Milligrams? {
+  match slot {
+    :reading(at) => if at < @readings.size { @readings[at] } else { none }
+    :blank(at) => if at < @blanks.size { @blanks[at] } else { none }
+  }
+}
+
+pub spec fn Closed.mass(self, slot: Slot) -> Milligrams? {
+  match slot {
+    :reading(at) => if at < @readings.size { @readings[at] } else { none }
+    :blank(at) => if at < @blanks.size { @blanks[at] } else { none }
+  }
 }
 
 // Returns the first empty slot, which is the one to weigh next.
@@ -81,7 +96,7 @@ pub fn Series.withdraw(edit self, slot: Slot) {
   require @is_weighed(slot)
 
   // That slot is emptied, and no other changes.
-  claim @readings.size == old @readings.size
+  claim @readings.size == old @readings.size and @withdrawals == old @withdrawals + 1
   claim every i in 0..@readings.size {
     if slot == :reading(i) { @readings[i] is none } else { @readings[i] == (old @readings)[i] }
   }
@@ -103,6 +118,7 @@ pub fn Series.close(self) -> Closed? {
   claim (result is not none) == @is_complete()
   claim if result is some(closed) {
     closed.readings.size == @readings.size
+      and closed.withdrawals == @withdrawals
       and (every i in 0..@readings.size { @readings[i] == closed.readings[i] })
       and (every i in 0..@blanks.size { @blanks[i] == closed.blanks[i] })
   }

@@ -1,7 +1,7 @@
 // Leads the technician through one check.
 import ./answers
 import ./assessment { Assessment, Setup }
-import ./conversion { Conditions }
+import ./conversion { Conditions, Milligrams }
 import ./dialog { Choice }
 import ./report { short }
 import ./series { Closed, ReadingCount, Series, Slot }
@@ -54,19 +54,36 @@ const instructions = """
 const reading_hint = "Enter a mass from 0 to 100000, with at most 4 decimal places."
 const blank_hint = "Enter 0 or a loss such as -0.02, with at most 4 decimal places."
 
+fn menu_line(slot: Slot, mass: Milligrams) -> Choice {
+  match slot {
+    :reading(at) => Choice { key: "r{at + 1}", label: "Reading {at + 1}: {short(mass)} mg" }
+    :blank(at) => Choice { key: "b{at + 1}", label: "Blank {at + 1}: {short(-mass)} mg" }
+  }
+}
+
 // Returns the weighings so far, in the order of their slots, each with its line in the menu.
 fn withdrawable(series: Series) -> List<(Slot, Choice)> {
+  claim every (slot, line) in result {
+    series.mass(slot) is some(mass) and line == menu_line(slot, mass)
+  }
+
+  claim every slot: Slot {
+    if series.mass(slot) is not none { result.any(entry => entry.0 == slot) }
+  }
+
   var entries = List<(Slot, Choice)>()
   for at, reading in series.readings {
-    number = at + 1
-    if reading is some(mass) {
-      label = "Reading {number}: {short(mass)} mg"
-      entries.push((:reading(at), Choice { key: "r{number}", label }))
+    invariant every i in 0..at {
+      series.readings[i] is none or entries.any(entry => entry.0 == :reading(i))
     }
 
+    invariant every i in 0..min(at, series.blanks.size) {
+      series.blanks[i] is none or entries.any(entry => entry.0 == :blank(i))
+    }
+
+    if reading is some(mass) { entries.push((:reading(at), menu_line(:reading(at), mass))) }
     if at < series.blanks.size and series.blanks[at] is some(loss) {
-      label = "Blank {number}: {short(-loss)} mg"
-      entries.push((:blank(at), Choice { key: "b{number}", label }))
+      entries.push((:blank(at), menu_line(:blank(at), loss)))
     }
   }
 
@@ -75,6 +92,29 @@ fn withdrawable(series: Series) -> List<(Slot, Choice)> {
 
 fn offer_withdrawal(edit series: Series) {
   claim series.readings.size == old series.readings.size
+
+  // Only the weighing on the line that was picked is withdrawn.
+  claim before Series.withdraw(_, slot) {
+    (old series).mass(slot) is some(mass)
+      and last dialog.choose(_, lines) returned some(picked)
+      and picked < lines.size
+      and lines[picked] == menu_line(slot, mass)
+  }
+
+  // A pick always withdraws, and no other weighing changes.
+  claim if succeeds {
+    Series.withdraw.calls.size == if dialog.choose returned some(_) { 1 } else { 0 }
+  }
+
+  claim if succeeds {
+    every slot: Slot {
+      if Series.withdraw(_, slot) returned _ {
+        series.mass(slot) is none
+      } else {
+        series.mass(slot) == (old series).mass(slot)
+      }
+    }
+  }
 
   entries = withdrawable(series)
   if entries.is_empty() { return dialog.say("There's nothing to withdraw yet.") }
@@ -85,15 +125,18 @@ fn offer_withdrawal(edit series: Series) {
   dialog.say("{choice.label} is withdrawn.")
 }
 
+fn question_for(series: Series, slot: Slot) -> Text {
+  match slot {
+    :reading(at) => "Reading {at + 1} of {series.readings.size} (mg)"
+    :blank(at) => "  Blank {at + 1} of {series.blanks.size} (mg)"
+  }
+}
+
 // Asks once for a slot's mass. The slot stays empty if the answer is anything else.
 fn weigh(edit series: Series, slot: Slot) {
   claim series.readings.size == old series.readings.size
 
-  answer = dialog.ask(match slot {
-    :reading(at) => "Reading {at + 1} of {series.readings.size} (mg)"
-    :blank(at) => "  Blank {at + 1} of {series.blanks.size} (mg)"
-  })
-
+  answer = dialog.ask(question_for(series, slot))
   if answers.is_withdrawal(answer) { return offer_withdrawal(edit series) }
 
   match slot {
@@ -108,13 +151,54 @@ fn weigh(edit series: Series, slot: Slot) {
   }
 }
 
+spec fn is_empty_or_recorded(slot: Slot, mass: Milligrams?) -> Bool {
+  mass is none or match slot {
+    :reading(at) => any Series.record_reading(_, i, recorded) returned _ {
+      i == at and mass == recorded
+    }
+    :blank(at) => any Series.record_blank(_, i, recorded) returned _ {
+      i == at and mass == recorded
+    }
+  }
+}
+
 // The series closes before any result is shown, so the verdict can't guide a withdrawal.
 fn weigh_series(required: ReadingCount) -> Closed {
   claim if succeeds { result.readings.size == required }
+  claim if succeeds { result.withdrawals == Series.withdraw.calls.size }
+  claim if succeeds { last dialog.confirm returned true }
+
+  // Each mass in the result was recorded in its slot, and after every withdrawal from that slot.
+  claim if succeeds {
+    every slot: Slot { is_empty_or_recorded(slot, result.mass(slot)) }
+  }
+
+  claim if succeeds {
+    after Series.withdraw(_, slot) returned _ { is_empty_or_recorded(slot, result.mass(slot)) }
+  }
+
+  // What's recorded is the latest answer, and the question was about that slot.
+  claim before Series.record_reading(series, at, mass) {
+    last dialog.ask(asked) returned answer
+      and asked == question_for(series, :reading(at))
+      and answers.reading(answer) == mass
+  }
+
+  claim before Series.record_blank(series, at, loss) {
+    last dialog.ask(asked) returned answer
+      and asked == question_for(series, :blank(at))
+      and answers.blank(answer) == loss
+  }
 
   dialog.say(instructions)
   var series = Series.new(required)
   loop {
+    invariant series.withdrawals == Series.withdraw.calls.size
+    invariant every slot: Slot { is_empty_or_recorded(slot, series.mass(slot)) }
+    invariant after Series.withdraw(_, slot) returned _ {
+      is_empty_or_recorded(slot, series.mass(slot))
+    }
+
     if series.next_slot() is some(slot) {
       weigh(edit series, slot)
     } else if dialog.confirm("Close the series? Answer n to withdraw a weighing.") {
@@ -127,6 +211,9 @@ fn weigh_series(required: ReadingCount) -> Closed {
 
 pub fn check_pipette(required: ReadingCount) -> Assessment {
   claim if succeeds { result.weighings.readings.size == required }
+  claim if succeeds {
+    last weigh_series returned weighings and result.weighings == weighings
+  }
 
   setup = ask_setup()
   Assessment.of(setup, weigh_series(required))
