@@ -5,6 +5,7 @@ import server/scenarios {
 }
 import ./report
 import ./samples { assess }
+import ./series { ReadingCount }
 
 fn in_lab(scene: fn()) { scenarios.run(main, autostart: false, scene) }
 
@@ -92,34 +93,85 @@ test "the menu offers only what was weighed, and can be left" with scenarios {
   })
 }
 
-type Position = Int where 0 <= it <= 6
-type Step = weigh(u8) | withdraw(Position) | mistype
+// A row holds a series' weighings as they're typed. Its even positions are the readings.
+fn code_at(position: Size) -> Text { "{["r", "b"][position % 2]}{position / 2 + 1}" }
 
-// The model is a row of seven weighings, in which the even positions are readings.
+fn label_at(position: Size) -> Text { "{["Reading", "Blank"][position % 2]} {position / 2 + 1}:" }
+
+// Returns a row that passes, and in which no two weighings are the same.
+fn good_row(readings: ReadingCount) -> List<Text> {
+  List.filled_by(2 * readings - 1, at => "{["99.7", "-0.0"][at % 2]}{(2 * at + 1).zero_pad(3)}")
+}
+
+// It's so far off that it would change the verdict.
+fn mistyped_at(row: [Text], position: Size) -> List<Text> {
+  var mistyped = copy row
+  mistyped[position] = if position % 2 == 0 { "997" } else { "-200" }
+  mistyped
+}
+
+fn check_row(readings: ReadingCount, answers: Str) -> CommandResult {
+  run_command("--readings {readings}", input: lines("{setup} {answers} y y"))
+}
+
+test "each code withdraws its own weighing, though r1 begins r10 and r100" with scenarios {
+  readings = each(10, 100)
+  position = if readings == 10 { each(0..19) } else { each(0, 1, 18, 19, 20, 197, 198) }
+  row = good_row(readings)
+  mistyped = mistyped_at(row, position).join(" ")
+  in_lab(() => {
+    expect check_row(readings, mistyped).exit_code == 1
+
+    result = check_row(readings, "{mistyped} n {code_at(position)} {row[position]}")
+    expect result.exit_code == 0
+    expect result.stdout
+      == check_row(readings, row.join(" ")).stdout.replace("0 weighings", "1 weighing")
+  })
+}
+
+test "a code that's only nearly right withdraws nothing" with scenarios {
+  row = good_row(10).join(" ")
+  code = each("r", "1", "r0", "r01", "r11", "r100", "b10", "r1:")
+  in_lab(() => {
+    result = check_row(10, "{row} n {code} ")
+    expect result.stderr.contains("Enter one of the codes on the left.")
+    expect result.exit_code == 0 and result.stdout == check_row(10, row).stdout
+  })
+}
+
+type Position = Int where 0 <= it <= 18
+
+// Without `fill`, few runs would get as far as the last readings.
+type Step = weigh(u8) | fill(u8) | withdraw(Position) | mistype
+
 test "any run of weighings and withdrawals ends as a model says" (steps: List<Step>)
     with scenarios {
-  var row = List<Int?>.filled(7, none), typed = Text(setup), withdrawals = 0
-  for step in steps + List.filled(7, Step.weigh(100)) {
-    gap = row.find_where(mass => mass is none)
+  readings = each(4, 10)
+  var row = List<Text?>.filled(2 * readings - 1, none), typed = List<Text>(), withdrawals = 0
+  for step in steps + [Step.fill(100)] {
     match step {
-      :weigh(mass) => if gap is some(at) {
-        typed += if at % 2 == 0 { " {mass}" } else { " -{mass}" }
-        row[at] = Int(mass)
+      :weigh(mass) | :fill(mass) => for at in 0..row.size {
+        if row[at] is not none { continue }
+        answer = "{["", "-"][at % 2]}{mass}.{at.zero_pad(2)}"
+        typed.push(answer)
+        row[at] = answer
+        if step is :weigh(_) { break }
       }
-      :withdraw(at) => if row[at] is not none {
-        typed += " {if gap is none { "n" } else { "w" }} {["r", "b"][at % 2]}{at / 2 + 1}"
+      :withdraw(position) => {
+        at = position % row.size
+        if row[at] is none { continue }
+        typed.push("{if row.any(mass => mass is none) { "w" } else { "n" }} {code_at(at)}")
         row[at] = none
         withdrawals += 1
       }
-      :mistype => typed += " oops"
+      :mistype => typed.push("oops")
     }
   }
 
-  kept = row.map(mass => "{mass else panic("the last steps fill the row")}")
-  clean = "{kept[0]} -{kept[1]} {kept[2]} -{kept[3]} {kept[4]} -{kept[5]} {kept[6]}"
+  kept = row.map(mass => mass else panic("the last step fills the row"))
   in_lab(() => {
-    result = check_four("{typed} y y")
-    expected = check_four("{setup} {clean} y y")
+    result = check_row(readings, typed.join(" "))
+    expected = check_row(readings, kept.join(" "))
     expect result.exit_code == expected.exit_code and result.exit_code <= 1
     expect result.stdout
       == expected.stdout.replace("0 weighings", withdrawals.with_noun("weighing", "weighings"))
@@ -206,16 +258,16 @@ test "a crash or a failing disk harms no other certificate" with scenarios {
   })
 }
 
-fn screen(process: HostProcess) -> Text {
-  var pane = tui.Pane.new(80, 24, 0)
+fn screen(process: HostProcess, rows: tui.Dimension = 24) -> Text {
+  var pane = tui.Pane.new(80, rows, 0)
   _ = pane.push(process.terminal_output().bytes)
   pane.frame(0).text()
 }
 
 // Types the keys, and waits for the screen to show the text.
-fn press(process: HostProcess, keys: Str, expected: Str) {
+fn press(process: HostProcess, keys: Str, expected: Str, rows: tui.Dimension = 24) {
   process.type_text(keys)
-  expect becomes_true(5s, () => screen(process).contains(expected))
+  expect becomes_true(5s, () => screen(process, rows).contains(expected))
 }
 
 fn start_on_terminal(variables: Str = "") -> HostProcess {
@@ -241,6 +293,37 @@ test "on a terminal, a weighing is withdrawn from a menu" with scenarios {
     press(process, "y\r", "The certificate is saved")
     expect process.wait_for_exit(5s) == 0
     expect certified() == ["pipette verdict", "P-17 PASS"]
+  })
+}
+
+// The menu has 19 lines, and shows at most ten. It starts on the last, and wraps at its ends.
+test "a menu that's taller than the terminal withdraws the line at its cursor" with scenarios {
+  rows = each(5, 24)
+  (position, keys) = each(
+    (18, ""),
+    (17, "\u{1b}[A"),
+    (8, "\u{1b}[A".repeat(10)),
+    (0, "\u{1b}[A".repeat(18)),
+    (1, "\u{1b}[B\u{1b}[B"),
+    (0, "Reading 1:"),
+    (18, "r10"),
+  )
+  row = good_row(10)
+  mistyped = mistyped_at(row, position)
+  line = "{label_at(position)} {mistyped[position]} mg"
+  in_lab(() => {
+    process = start_command("", has_piped_output: true, has_terminal: true)
+    process.resize(80, rows)
+    press(process, "", "Pipette ID:", rows)
+    press(process, "{setup} {mistyped.join(" ")} n ".replace(" ", "\r"), "Withdraw which", rows)
+    press(process, keys, "> {line}", rows)
+    press(process, "\r", "{line} is withdrawn.", rows)
+    press(process, "{row[position]}\ry\r", "Confirm the verdict PASS", rows)
+    process.type_text("y\r")
+
+    expect process.wait_for_exit(5s) == 0
+    expect process.stdout()
+      == check_row(10, row.join(" ")).stdout.replace("0 weighings", "1 weighing")
   })
 }
 
