@@ -3,9 +3,12 @@ import extra/tui
 import server/scenarios {
   CommandResult, HostProcess, becomes_true, read_file, run_command, set_disk_fault, start_command,
 }
+import ./accuracy { Nominal }
+import ./conversion { Conditions }
 import ./report
 import ./samples { assess }
 import ./series { ReadingCount }
+import ./textbook
 
 fn in_lab(scene: fn()) { scenarios.run(main, autostart: false, scene) }
 
@@ -29,6 +32,136 @@ test "a good pipette passes, and a bad one fails" with scenarios {
 
     low = check_four("{setup} {low_series}")
     expect low.exit_code == 1 and low.stdout.contains("FAIL")
+  })
+}
+
+// These figures were worked out apart from the program.
+const mountain_check = "M-2 1000 28.35 842.7 71 994.1 -0.11 995.32 -0.08 993.8 -0.1 994.9 y y"
+const mountain_report = """
+
+  Pipette M-2, 1000 µL, at 28.35 °C, 842.7 hPa and 71% humidity
+
+  Reading  Mass (mg)  Volume (µL)
+        1   994.1000     998.8983
+        2   995.3200    1000.1240
+        3   993.8000     998.5968
+        4   994.9000     999.7020
+
+  Z factor           1.004729 µL/mg
+  Evaporation        0.0967 mg per reading
+  Withdrawn          0 weighings
+  Mean volume        999.3303 µL
+  Systematic error   -0.067%, within the limit of ±0.8%
+  Random error (CV)  0.071%, within the limit of 0.3%
+  Verdict            PASS
+
+
+  """
+
+test "a check in a warm lab on a mountain" with scenarios {
+  in_lab(() => {
+    result = check_four(mountain_check)
+    expect result.exit_code == 0 and result.stdout == mountain_report
+  })
+}
+
+// How far a delivery is from the nominal volume, and how much a blank loses, in 0.01% of that
+// volume.
+data Delivery { deviation: Deviation, loss: u8 }
+type Deviation = Int where -300 <= it <= 300
+type Deliveries = List<Delivery> where 4 <= it.size <= 12
+
+// A check of a pipette that's close enough to its nominal volume for either verdict to be likely.
+data Bench { nominal: Nominal, conditions: Conditions, deliveries: Deliveries }
+
+fn Bench.z_factor(self) -> F64 {
+  textbook.z_factor(
+    F64(@conditions.temperature),
+    F64(@conditions.pressure),
+    F64(@conditions.humidity),
+  )
+}
+
+fn Bench.mass(self, share: Int) -> F64 {
+  (F64(@nominal) * F64(share) / @z_factor()).round() / 10_000.0
+}
+
+fn Bench.readings(self) -> List<F64> {
+  @deliveries.map(delivery => @mass(10_000 + delivery.deviation - delivery.loss))
+}
+
+fn Bench.losses(self) -> List<F64> { @deliveries[1..].map(delivery => @mass(delivery.loss)) }
+
+fn Bench.run(self) -> CommandResult {
+  var typed =
+    "P-17 {@nominal} {@conditions.temperature} {@conditions.pressure} {@conditions.humidity}"
+  losses = @losses()
+  for at, reading in @readings() {
+    typed += " {reading.to_fixed(4)}"
+    if at < losses.size { typed += " -{losses[at].to_fixed(4)}" }
+  }
+
+  run_command("--readings {@deliveries.size}", input: lines("{typed} y y"))
+}
+
+// Returns the words that follow a label in a report, without the signs around their numbers.
+fn shown(printed: Str, label: Str) -> List<Text> {
+  line = printed.lines().first_where(line => line.starts_with(label)) else panic("no {label}")
+  line.trim_prefix(label)
+    .words()
+    .map(word => Text(word.trim_chars(ascii_set("+%,")).trim_prefix("±")))
+}
+
+// Returns the words of each row in a report's table of volumes.
+fn shown_rows(printed: Str) -> List<List<Text>> {
+  printed.lines()
+    .filter(line => line.starts_with(" "))
+    .map(line => line.words().map(word => Text(word)))
+}
+
+fn number(word: Str) -> F64 { word.to_float() else panic("{word} isn't a number") }
+
+// Each figure is compared with what the model makes of those before it, so the tolerances are just
+// the report's rounding.
+test "the report of any check agrees with the textbook" (bench: Bench) with scenarios {
+  in_lab(() => {
+    result = bench.run()
+    heading = shown(result.stdout, "Pipette")
+    expect number(heading[1]) == F64(bench.nominal)
+    expect number(heading[4]) == F64(bench.conditions.temperature)
+    expect number(heading[6]) == F64(bench.conditions.pressure)
+    expect number(heading[9]) == F64(bench.conditions.humidity)
+
+    z = number(shown(result.stdout, "Z factor")[0])
+    evaporation = number(shown(result.stdout, "Evaporation")[0])
+    expect z.is_near(bench.z_factor(), textbook.z_tolerance)
+    expect evaporation.is_near(textbook.mean(bench.losses()), 0.000051)
+
+    rows = shown_rows(result.stdout)
+    expect rows.map(row => number(row[1])) == bench.readings()
+    volumes = rows.map(row => number(row[2]))
+    for at, reading in bench.readings() {
+      expect volumes[at].is_near((reading + evaporation) * z, 0.000051)
+    }
+
+    expect number(shown(result.stdout, "Mean volume")[0]).is_near(textbook.mean(volumes), 0.000051)
+
+    systematic = shown(result.stdout, "Systematic error")
+    random = shown(result.stdout, "Random error (CV)")
+    exact = textbook.systematic_error(volumes, F64(bench.nominal))
+    expect number(systematic[0])
+      .is_near(exact + if exact < 0.0 { -0.0005 } else { 0.0005 }, 0.000501)
+    expect number(random[0]).is_near(textbook.random_error(volumes) + 0.0005, 0.000501)
+    expect (number(systematic[5]), number(random[5])) == textbook.limits(F64(bench.nominal))
+
+    is_true = number(systematic[0]).abs() <= number(systematic[5])
+    is_precise = number(random[0]) <= number(random[5])
+    expect (systematic[1] == "within") == is_true and (random[1] == "within") == is_precise
+    if is_true and is_precise {
+      expect shown(result.stdout, "Verdict") == ["PASS"] and result.exit_code == 0
+    } else {
+      expect shown(result.stdout, "Verdict") == ["FAIL"] and result.exit_code == 1
+    }
   })
 }
 

@@ -13,7 +13,30 @@ fn ask_until_valid<T: Owned>(question: Str, hint: Str, parse: fn(Str) -> T?) -> 
   }
 }
 
+spec fn is_latest_answer(question: Str, answer: Str) -> Bool {
+  last dialog.ask(asked) returned typed and asked == question and typed == answer
+}
+
 fn ask_setup() -> Setup {
+  // Each field is the answer to its own question, although several have the same type of number.
+  claim before answers.pipette(answer) { is_latest_answer("Pipette ID", answer) }
+  claim before answers.nominal(answer) { is_latest_answer("Nominal volume (µL)", answer) }
+  claim before answers.temperature(answer) { is_latest_answer("Water temperature (°C)", answer) }
+  claim before answers.pressure(answer) { is_latest_answer("Air pressure (hPa)", answer) }
+  claim before answers.humidity(answer) { is_latest_answer("Relative humidity (%)", answer) }
+  claim if succeeds {
+    last answers.pipette returned some(pipette)
+      and pipette == result.pipette
+      and last answers.nominal returned some(nominal)
+      and nominal == result.nominal
+      and last answers.temperature returned some(t)
+      and t == result.conditions.temperature
+      and last answers.pressure returned some(p)
+      and p == result.conditions.pressure
+      and last answers.humidity returned some(h)
+      and h == result.conditions.humidity
+  }
+
   pipette = ask_until_valid(
     "Pipette ID",
     "Enter a serial number or a name, without , ; or \" and not starting with = + - or @.",
@@ -212,7 +235,10 @@ fn weigh_series(required: ReadingCount) -> Closed {
 pub fn check_pipette(required: ReadingCount) -> Assessment {
   claim if succeeds { result.weighings.readings.size == required }
   claim if succeeds {
-    last weigh_series returned weighings and result.weighings == weighings
+    last ask_setup returned entered
+      and result.setup == entered
+      and last weigh_series returned weighings
+      and result.weighings == weighings
   }
 
   setup = ask_setup()

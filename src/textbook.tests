@@ -26,3 +26,23 @@ pub fn z_factor(celsius: F64, hectopascals: F64, humidity: F64) -> F64 {
 
 // The two sets of formulas differ by up to 0.0000048 in Z, and the program rounds it to 6 places.
 pub const z_tolerance = 0.0000055
+
+pub fn mean(values: [F64]) -> F64 { values.sum() / F64(values.size) }
+
+// The errors are in percent.
+pub fn systematic_error(volumes: [F64], nominal: F64) -> F64 {
+  100.0 * (mean(volumes) - nominal) / nominal
+}
+
+pub fn random_error(volumes: [F64]) -> F64 {
+  center = mean(volumes)
+  variance = volumes.sum(volume => (volume - center).powi(2)) / F64(volumes.size - 1)
+  100.0 * variance.sqrt() / center
+}
+
+// Returns the systematic and the random limit, from the table in README.md.
+pub fn limits(nominal: F64) -> (F64, F64) {
+  rows = [(5000.0, 0.6, 0.3), (50.0, 0.8, 0.3), (10.0, 1.0, 0.5), (5.0, 1.2, 0.8), (3.0, 2.5, 1.5)]
+  (_, systematic, random) = rows.first_where(row => nominal > row.0) else return (2.5, 2.0)
+  (systematic, random)
+}
