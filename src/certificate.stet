@@ -34,4 +34,13 @@ pub fn line(assessment: Assessment, now: Moment) -> Text {
   cells.join(",") + "\n"
 }
 
-pub fn save(file: Path, certificate: Str) { io.append_lines(file, certificate, header, wait: 10s) }
+pub fn save(file: Path, certificate: Str) {
+  // The file is only ever added to, and gets just this certificate.
+  claim never uses files except [io.append_lines]
+  claim before io.append_lines(path, lines, _, _) { path == file and lines == certificate.bytes }
+  claim if succeeds {
+    io.append_lines.calls.size == 1 and io.append_lines returned _
+  }
+
+  io.append_lines(file, certificate, header, wait: 10s)
+}

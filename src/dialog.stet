@@ -54,6 +54,10 @@ fn ask_plainly(question: Str) -> Text {
 }
 
 fn confirm_plainly(question: Str) -> Bool {
+  claim if succeeds {
+    last ask_plainly returned answer and result == (answer.lower_ascii() is "y" | "yes")
+  }
+
   loop {
     match ask_plainly("{question} [y/n]").lower_ascii() {
       "y" | "yes" => return true

@@ -15,6 +15,32 @@ import ./session
 claim before certificate.save(_, _) { last confirm_verdict returned true }
 claim never uses files except [certificate.save]
 
+// What's saved is the certificate of the assessment that they confirmed, and it's saved only once.
+claim before certificate.save(_, saved) {
+  last confirm_verdict(confirmed) returned true
+    and last certificate.line(certified, _) returned line
+    and certified == confirmed
+    and saved == line
+}
+
+claim before certificate.save(_, _) { certificate.save never returned _ }
+
+// They're only asked once that assessment's report has been printed.
+claim before confirm_verdict(assessment) {
+  last show_report(shown) returned _ and shown == assessment
+}
+
+// A report is only printed for a check with as many readings as the command line requires.
+claim before show_report(assessment) {
+  last session.check_pipette returned checked
+    and checked == assessment
+    and any cli.read<Options>(_, _, _, _, _) returned options {
+      assessment.volumes.size == options.readings
+    }
+}
+
+claim never uses report.results except [show_report]
+
 // Checks a pipette by weighing the water that it dispenses.
 data Options {
   readings: ReadingCount = 10,  // how many valid readings a verdict needs
@@ -28,8 +54,14 @@ Options is cli.Cli {
 // The technician chose not to save the certificate.
 data Declined {}
 
+fn show_report(assessment: Assessment) {
+  claim if succeeds { io.printed() == "\n{report.results(assessment)}\n".bytes }
+
+  io.write_stdout("\n{report.results(assessment)}\n")
+}
+
 fn confirm_verdict(assessment: Assessment) -> Bool {
-  claim if succeeds and result { dialog.confirm returned true }
+  claim if succeeds { last dialog.confirm returned answer and result == answer }
 
   dialog.confirm("Confirm the verdict {assessment.verdict().word}, and save its certificate?")
 }
@@ -52,10 +84,13 @@ fn save_with_retries(file: Path, line: Str) {
 
 fn run(options: Options) -> Verdict {
   claim if succeeds { certificate.save returned _ }
+  claim if succeeds {
+    last confirm_verdict(confirmed) returned true and result == confirmed.verdict()
+  }
 
   file: Path = options.certificates?.path() else "certificates.csv"
   assessment = session.check_pipette(options.readings)
-  io.write_stdout("\n{report.results(assessment)}\n")
+  show_report(assessment)
   if not confirm_verdict(assessment) { fail Declined {} }
 
   save_with_retries(file, certificate.line(assessment, Clock.now()))
@@ -63,6 +98,12 @@ fn run(options: Options) -> Verdict {
 }
 
 fn main() -> u8 {
+  claim every run returned verdict {
+    result == if verdict == :pass { 0 } else { 1 }
+  }
+
+  claim if run failed { result == 3 }
+
   options = cli.read<Options>("pipette-check") catch e { return cli.report(e) }
   verdict = run(options) catch e {
     return match e {
