@@ -1,4 +1,5 @@
 // These tests run the real main on a simulated machine.
+import time
 import extra/tui
 import server/scenarios {
   CommandResult, HostProcess, becomes_true, read_file, run_command, set_disk_fault, start_command,
@@ -70,6 +71,7 @@ test "a check in a warm lab on a mountain" with scenarios {
 data Delivery { deviation: Deviation, loss: u8 }
 type Deviation = Int where -300 <= it <= 300
 type Deliveries = List<Delivery> where 4 <= it.size <= 12
+type Withdrawals = Int where 0 <= it <= 3
 
 // A check of a pipette that's close enough to its nominal volume for either verdict to be likely.
 data Bench { nominal: Nominal, conditions: Conditions, deliveries: Deliveries }
@@ -92,9 +94,11 @@ fn Bench.readings(self) -> List<F64> {
 
 fn Bench.losses(self) -> List<F64> { @deliveries[1..].map(delivery => @mass(delivery.loss)) }
 
-fn Bench.run(self) -> CommandResult {
+// The first reading is mistyped and withdrawn this many times.
+fn Bench.run(self, withdrawals: Withdrawals = 0) -> CommandResult {
   var typed =
     "P-17 {@nominal} {@conditions.temperature} {@conditions.pressure} {@conditions.humidity}"
+  typed += " 1 w r1".repeat(withdrawals)
   losses = @losses()
   for at, reading in @readings() {
     typed += " {reading.to_fixed(4)}"
@@ -328,6 +332,81 @@ test "each confirmed verdict adds a certificate" with scenarios {
 
     expect certified() == ["pipette verdict", "P-17 PASS", "P-18 FAIL"]
     expect certified("other.csv") == ["pipette verdict", "P-17 FAIL"]
+  })
+}
+
+// Returns the last certificate's cells as name=value, apart from its time.
+fn last_certificate() -> List<Text> {
+  rows = (read_file("certificates.csv") else "").lines().map(line => line.split(',').list())
+  [names, .., cells] = rows else panic("there's no certificate")
+  expect cells.size == names.size
+  List.filled_by(names.size - 1, at => "{names[at + 1]}={cells[at + 1]}")
+}
+
+// Returns the same, as a reader would copy it from the printed report.
+fn certificate_for(printed: Str) -> List<Text> {
+  heading = shown(printed, "Pipette")
+  systematic = shown(printed, "Systematic error")
+  random = shown(printed, "Random error (CV)")
+  [
+    "pipette={heading[0]}",
+    "nominal_ul={heading[1]}",
+    "temperature_c={heading[4]}",
+    "pressure_hpa={heading[6]}",
+    "humidity_percent={heading[9]}",
+    "readings={shown_rows(printed).size}",
+    "withdrawn={shown(printed, "Withdrawn")[0]}",
+    "z_factor={shown(printed, "Z factor")[0]}",
+    "evaporation_mg={shown(printed, "Evaporation")[0]}",
+    "mean_ul={shown(printed, "Mean volume")[0]}",
+    "systematic_percent={systematic[0]}",
+    "systematic_limit_percent={systematic[5]}",
+    "cv_percent={random[0]}",
+    "cv_limit_percent={random[5]}",
+    "verdict={shown(printed, "Verdict")[0]}",
+  ]
+}
+
+test "any certificate says what its report showed" (bench: Bench, withdrawals: Withdrawals)
+    with scenarios {
+  in_lab(() => {
+    result = bench.run(withdrawals)
+    expect last_certificate() == certificate_for(result.stdout)
+    expect last_certificate().has("withdrawn={withdrawals}")
+    expect result.stderr.contains("Confirm the verdict {shown(result.stdout, "Verdict")[0]},")
+  })
+}
+
+// Answers everything up to the question about the verdict.
+fn start_until_verdict() -> HostProcess {
+  process = start_command("--readings 4")
+  process.type_text(lines("{setup} {good_series.trim_suffix(" y")}"))
+  expect becomes_true(5s, () => process.stderr().contains("Confirm the verdict"))
+  process
+}
+
+test "a certificate's time is when its verdict was confirmed" with scenarios {
+  in_lab(() => {
+    process = start_until_verdict()
+    scenarios.wait(1h)
+    confirmed = Clock.now()
+    process.type_text("y\n")
+    expect process.wait_for_exit(5s) == 0
+
+    saved = (read_file("certificates.csv") else "").lines()[1]
+    stamp = time.parse(saved.cut(',').0) else panic("it starts with a time")
+    expect confirmed - 1s <= stamp <= confirmed + 1s
+  })
+}
+
+test "if the report can't be printed, its verdict isn't offered or saved" with scenarios {
+  in_lab(() => {
+    process = start_command("--readings 4", has_piped_output: true)
+    process.close_output()
+    process.type_text(lines("{setup} {good_series}"))
+    expect process.wait_for_exit(5s) == 3
+    expect not process.stderr().contains("Confirm the verdict")
+    expect read_file("certificates.csv") is none
   })
 }
 
