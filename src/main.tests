@@ -1,4 +1,5 @@
 // These tests run the real main on a simulated machine.
+import io
 import time
 import extra/tui
 import server/scenarios {
@@ -439,6 +440,69 @@ test "a save that fails can be tried again" with scenarios {
     process.type_text("y\n")
     expect process.wait_for_exit(5s) == 0
     expect certified() == ["pipette verdict", "P-17 PASS"]
+  })
+}
+
+// Holds the file's lock, as another run does while it saves.
+fn while_locked<R: Owned>(scene: fn() -> R) -> R {
+  scenarios.main_host().run_function(() => {
+    _lock = io.lock("certificates.csv")
+    scene()
+  })
+}
+
+test "a file that's locked for ten seconds shows the line, and a second try saves it"
+    with scenarios {
+  in_lab(() => {
+    expect check_four("P-1 100 21.5 1013 50 {low_series}").exit_code == 1
+    before = read_file("certificates.csv") else panic("it was just saved")
+
+    process = start_until_verdict()
+    while_locked(() => {
+      process.type_text("y\n")
+      scenarios.wait(9.9s)
+      expect not process.stderr().contains("couldn't be saved")
+      scenarios.wait(200ms)
+      expect process.stderr().contains("couldn't be saved") and process.stderr().contains("busy")
+      expect process.stderr().contains("Try again?")
+    })
+
+    // Nothing is saved until the technician asks again, even once the file is free.
+    expect process.wait_for_exit(1m) is none
+    expect read_file("certificates.csv") == before
+
+    process.type_text("y\n")
+    expect process.wait_for_exit(5s) == 0
+    line = process.stderr().lines().first_where(line => line.contains(",P-17,")) else ""
+    expect read_file("certificates.csv") == "{before}{line}\n"
+    expect last_certificate() == certificate_for(process.stdout())
+  })
+}
+
+test "a file that's locked for less than ten seconds is waited for" with scenarios {
+  in_lab(() => {
+    process = start_until_verdict()
+    while_locked(() => {
+      process.type_text("y\n")
+      expect process.wait_for_exit(9.5s) is none
+    })
+
+    expect process.wait_for_exit(5s) == 0
+    expect not process.stderr().contains("couldn't be saved")
+    expect certified() == ["pipette verdict", "P-17 PASS"]
+  })
+}
+
+test "a file that stays locked can be tried again and again, and then given up" with scenarios {
+  in_lab(() => {
+    process = start_until_verdict()
+    while_locked(() => {
+      process.type_text("y\ny\ny\nn\n")
+      expect process.wait_for_exit(1m) == 3
+    })
+
+    expect process.stderr().count(",0.130,0.3,PASS\n") == 3
+    expect certified().is_empty()
   })
 }
 

@@ -48,5 +48,21 @@ wait
 test "$(wc -l < lab.csv)" -eq 21
 test "$(grep -c '^[^,]*,P-17,100,.*,PASS$' lab.csv)" -eq 20
 
+# This shell holds the file's lock until a save has given up, and then answers "Try again?".
+{
+  exec 9>> locked.csv
+  flock 9
+  answers 100 10 99.7 -0.02
+  for _ in $(seq 300); do
+    if grep -qF 'Try again?' err; then break; fi
+    sleep 0.1
+  done
+  test ! -s locked.csv
+  flock --unlock 9
+  echo y
+} | expect_exit 0 --certificates locked.csv
+expect_text err "couldn't be saved"
+test "$(sed 1d locked.csv)" = "$(grep ',PASS$' err)"
+
 expect_exit 0 --help
 expect_text out usage
