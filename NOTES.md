@@ -40,5 +40,5 @@
 - A certificate's time is when the verdict was confirmed, in UTC.
 - If a save fails, or the file stays locked for ten seconds, the line is shown and the technician
   can try again.
-- A crash during a save can leave part of a line. Only a line that ends in PASS or FAIL is a
-  certificate.
+- A crash during a save can leave part of a line. Only a line whose 16th column is PASS or FAIL is
+  a certificate.

@@ -534,6 +534,25 @@ test "a crash or a failing disk harms no other certificate" with scenarios {
   })
 }
 
+// The ID ends as a verdict does, and a cut can fall inside one of its characters.
+test "a line that's cut anywhere has no verdict, and the next is saved whole" with scenarios {
+  in_lab(() => {
+    expect check_four("Größe-BYPASS 100 21.5 1013 50 {low_series}").exit_code == 1
+    whole = scenarios.read_file_bytes("certificates.csv") else panic("it was just saved")
+
+    for size in 1..whole.size - 1 {
+      scenarios.write_file("certificates.csv", whole[..size])
+      expect check_four("{setup} {good_series}").exit_code == 0
+
+      after = scenarios.read_file_bytes("certificates.csv") else panic("it was just saved")
+      expect after.starts_with(whole[..size])
+      rows = after.utf8_lossy().lines().map(line => line.split(',').map(cell => Text(cell)))
+      certificates = rows.filter(cells => cells.get(15) is some(last) and last is "PASS" | "FAIL")
+      expect certificates.map(cells => (cells.size, cells[1])) == [(16, "P-17")]
+    }
+  })
+}
+
 fn screen(process: HostProcess, rows: tui.Dimension = 24) -> Text {
   var pane = tui.Pane.new(80, rows, 0)
   _ = pane.push(process.terminal_output().bytes)
