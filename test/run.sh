@@ -49,6 +49,7 @@ test "$(wc -l < lab.csv)" -eq 21
 test "$(grep -c '^[^,]*,P-17,100,.*,PASS$' lab.csv)" -eq 20
 
 # This shell holds the file's lock until a save has given up, and then answers "Try again?".
+: > err  # An earlier check asked that too.
 {
   exec 9>> locked.csv
   flock 9
