@@ -103,19 +103,30 @@ fn random_error(volumes: Volumes) -> Percent {
     invariant squares
       == volumes[..at].sum(done => square(volumes.size * done.units - total(volumes)))
 
+    // No volume is more than the sum, which bounds the squares and so the root below.
+    invariant 0 <= squares <= at * 10_000 * square(sum)
+    invariant squares <= at * square(202_000_000_000)
+
     deviation = i128(volumes.size * volume.units - sum)
+    prove 0 <= volume.units <= sum <= 202_000_000_000
+    prove -100 * sum <= deviation <= 100 * sum
+    prove square(deviation) <= 10_000 * square(sum)
+    prove -202_000_000_000 <= deviation <= 202_000_000_000
     squares += deviation * deviation
   }
 
   // Equal volumes don't vary, even if they're all 0 and there's no mean to divide by.
   if squares == 0 { return 0 }
 
+  prove 0 <= sum <= 202_000_000_000
+  prove squares <= 1_000_000 * square(sum)
   Percent.units(ceiling_root(squares * whole * whole, (volumes.size - 1) * (i128(sum) * sum)))
 }
 
 // Returns the square root of a fraction, rounded up.
 fn ceiling_root(numerator: i128, denominator: i128) -> Int {
   require numerator > 0, denominator > 0
+  proved require numerator <= denominator * Int.max_value()
 
   claim every bound: Int {
     if bound >= 0 {

@@ -44,7 +44,8 @@ fn air_density(conditions: Conditions) -> F64 {
 pub fn Conditions.z_factor(self) -> ZFactor {
   air = air_density(self)
   z = 1000.0 * (1.0 - air / weight_density) / (water_density(@temperature) - air)
-  Ratio.from_float(z, :half_even) else panic("the Z factor is close to 1")
+  rounded = Ratio.from_float(z, :half_even) else panic("the densities are finite")
+  ZFactor.of(rounded) else panic("the Z factor is close to 1")
 }
 
 // The mean, to the nearest 0.0001 mg. A tie goes up.
@@ -54,7 +55,7 @@ pub spec fn is_mean_loss(mean: Loss, blanks: [Loss]) -> Bool {
 
 // Returns the correction for evaporation, which is the mean loss of the blanks.
 pub fn mean_loss(blanks: [Loss]) -> Loss {
-  require blanks.size > 0
+  require 0 < blanks.size < 100
 
   claim is_mean_loss(result, blanks)
 

@@ -1,4 +1,6 @@
 // The command line, the saving of a confirmed verdict, and the exit codes.
+must only panic explicitly
+
 import cli
 import io
 import screen_io { Interrupted }

@@ -78,6 +78,8 @@ const reading_hint = "Enter a mass from 0 to 100000, with at most 4 decimal plac
 const blank_hint = "Enter 0 or a loss such as -0.02, with at most 4 decimal places."
 
 fn menu_line(slot: Slot, mass: Milligrams) -> Choice {
+  proved require mass >= 0
+
   match slot {
     :reading(at) => Choice { key: "r{at + 1}", label: "Reading {at + 1}: {short(mass)} mg" }
     :blank(at) => Choice { key: "b{at + 1}", label: "Blank {at + 1}: {short(-mass)} mg" }
@@ -157,6 +159,8 @@ fn question_for(series: Series, slot: Slot) -> Text {
 
 // Asks once for a slot's mass. The slot stays empty if the answer is anything else.
 fn weigh(edit series: Series, slot: Slot) {
+  proved require series.next_slot() == slot
+
   claim series.readings.size == old series.readings.size
 
   answer = dialog.ask(question_for(series, slot))
