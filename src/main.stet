@@ -105,6 +105,7 @@ fn main() -> u8 {
   }
 
   claim if run failed { result == 3 }
+  claim run called or cli.read<Options> failed
 
   options = cli.read<Options>("pipette-check") catch e { return cli.report(e) }
   verdict = run(options) catch e {
