@@ -73,14 +73,7 @@ pub proof fn larger_losses_never_lower_a_volume(less: Assessment, more: Assessme
   conversion.larger_losses_never_lower_the_mean(
     less.weighings.blanks, more.weighings.blanks, less.evaporation, more.evaporation,
   )
-  prove every i in 0..less.volumes.size { less.volumes[i] <= more.volumes[i] } by {
-    conversion.more_evaporation_never_lowers_a_volume(
-      less.weighings.readings[i],
-      less.evaporation,
-      more.evaporation,
-      less.z,
-    )
-  }
+  prove every i in 0..less.volumes.size { less.volumes[i] <= more.volumes[i] }
 
   prove less.volumes.sum(volume => volume.units) <= more.volumes.sum(volume => volume.units)
 }
