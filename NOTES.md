@@ -16,7 +16,7 @@
    and then it always passes.
 2. No verdict is given before the required number of valid readings.
 3. A withdrawn reading never enters any result.
-4. Raising the evaporation correction never lowers a computed volume.
+4. Raising the evaporation correction, or any blank's loss, never lowers a computed volume.
 5. A certificate is saved only for a verdict that I confirmed, and it says what I was shown.
 6. Saving a certificate never harms the ones that are already in the file.
 
@@ -40,5 +40,5 @@
 - A certificate's time is when the verdict was confirmed, in UTC.
 - If a save fails, or the file stays locked for ten seconds, the line is shown and the technician
   can try again.
-- A crash during a save can leave part of a line. Only a line whose 16th column is PASS or FAIL is
-  a certificate.
+- A crash during a save can leave part of a line, which in a new file may be the header. That part
+  isn't repaired. Only a line whose 16th column is PASS or FAIL is a certificate.
