@@ -221,6 +221,14 @@ test "a withdrawn weighing changes nothing but the count of withdrawals" with sc
   })
 }
 
+test "w withdraws a weighing after the last reading too" with scenarios {
+  in_lab(() => {
+    result = check_four("{setup} 99.6 -0.02 99.8 -0.02 99.7 -0.02 99.9 w r4 97.9 y y")
+    expect certified() == ["pipette verdict", "P-17 FAIL"] and result.exit_code == 1
+    expect shown_rows(result.stdout).map(row => number(row[1])) == [99.6, 99.8, 99.7, 97.9]
+  })
+}
+
 test "the menu offers only what was weighed, and can be left" with scenarios {
   in_lab(() => {
     result = check_four("{setup} w 99.6 -0.02 w r2  99.8 -0.02 99.7 -0.02 99.9  n  y y")
