@@ -287,8 +287,11 @@ test "a code that's only nearly right withdraws nothing" with scenarios {
 
 type Position = Int where 0 <= it <= 18
 
+// The ways to ask for the menu. Only a full series takes `no`, as the answer to closing it.
+type Request = w | withdraw | no
+
 // Without `fill`, few runs would get as far as the last readings.
-type Step = weigh(u8) | fill(u8) | withdraw(Position) | mistype
+type Step = weigh(u8) | fill(u8) | withdraw(Position, Request) | mistype
 
 test "any run of weighings and withdrawals ends as a model says" (steps: List<Step>)
     with scenarios {
@@ -303,10 +306,11 @@ test "any run of weighings and withdrawals ends as a model says" (steps: List<St
         row[at] = answer
         if step is :weigh(_) { break }
       }
-      :withdraw(position) => {
+      :withdraw(position, request) => {
         at = position % row.size
         if row[at] is none { continue }
-        typed.push("{if row.any(mass => mass is none) { "w" } else { "n" }} {code_at(at)}")
+        word = if request is :no and row.any(mass => mass is none) { "w" } else { request.name }
+        typed.push("{word} {code_at(at)}")
         row[at] = none
         withdrawals += 1
       }

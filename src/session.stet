@@ -195,6 +195,14 @@ fn weigh_series(required: ReadingCount) -> Closed {
   claim if succeeds { result.withdrawals == Series.withdraw.calls.size }
   claim if succeeds { last dialog.confirm returned true }
 
+  // Whatever the question, w leads to the menu, and no answer is read in any other way.
+  claim after dialog.ask(_) returned answer {
+    if answers.is_withdrawal(answer) { offer_withdrawal called }
+  }
+
+  claim never uses Stdin except [dialog.ask, dialog.choose]
+  claim never uses Terminal except [dialog.ask, dialog.choose]
+
   // Each mass in the result was recorded in its slot, and after every withdrawal from that slot.
   claim if succeeds {
     every slot: Slot { is_empty_or_recorded(slot, result.mass(slot)) }
