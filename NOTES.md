@@ -33,7 +33,7 @@
 - No result is shown until the series is closed, and nothing can be withdrawn after that.
 - The report and the certificate count the withdrawals, of readings and blanks together.
 - The conditions can't be changed once they're entered.
-- A yes-or-no question has no default.
+- A yes-or-no question has no default. At the one about closing the series, `n` is the same as `w`.
 - With no terminal, the menu lists codes such as `r3` and `b2`, and an empty line leaves it.
 - A pipette's ID can't be empty, contain `,`, `;`, `"` or a control character, or start with `=`,
   `+`, `-` or `@`.

@@ -29,6 +29,17 @@ pub fn ask(question: Str) -> Text {
   unicode.trim(answer)
 }
 
+// Returns none if the answer is neither.
+pub fn yes_or_no(answer: Str) -> Bool? {
+  claim (result == true) == (answer.lower_ascii() is "y" | "yes")
+
+  match answer.lower_ascii() {
+    "y" | "yes" => true
+    "n" | "no" => false
+    else => none
+  }
+}
+
 // Asks until the answer is yes or no. There's no default, so a stray Enter decides nothing.
 pub fn confirm(question: Str) -> Bool {
   on_terminal(screen => with ScreenIo = screen { prompt.confirm(question, none) })
@@ -59,11 +70,8 @@ fn confirm_plainly(question: Str) -> Bool {
   }
 
   loop {
-    match ask_plainly("{question} [y/n]").lower_ascii() {
-      "y" | "yes" => return true
-      "n" | "no" => return false
-      else => say("Enter y or n.")
-    }
+    if yes_or_no(ask_plainly("{question} [y/n]")) is some(is_yes) { return is_yes }
+    say("Enter y or n.")
   }
 }
 

@@ -585,12 +585,14 @@ fn start_on_terminal(variables: Str = "") -> HostProcess {
 }
 
 test "on a terminal, a weighing is withdrawn from a menu" with scenarios {
+  request = each("w", "n")
   in_lab(() => {
     process = start_on_terminal()
     press(process, "996\r-0.02\rw\r", "Withdraw which weighing?")
     press(process, "\u{1b}[A\r", "Reading 1: 996 mg is withdrawn.")
     press(process, "99.6\r99.8\r-0.02\r99.7\r-0.02\r9.9\r", "Close the series?")
-    press(process, "n\r", "Reading 4: 9.9 mg")
+    press(process, "\r", "Enter y to close the series")
+    press(process, "{request}\r", "Reading 4: 9.9 mg")
     press(process, "\r", "Reading 4: 9.9 mg is withdrawn.")
     press(process, "99.9\ry\r", "Confirm the verdict PASS")
     expect screen(process).contains("100.0862 µL")

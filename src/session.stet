@@ -74,6 +74,7 @@ const instructions = """
 
   """
 
+const closing_question = "Close the series? (y, or w to withdraw a weighing)"
 const reading_hint = "Enter a mass from 0 to 100000, with at most 4 decimal places."
 const blank_hint = "Enter 0 or a loss such as -0.02, with at most 4 decimal places."
 
@@ -193,7 +194,11 @@ spec fn is_empty_or_recorded(slot: Slot, mass: Milligrams?) -> Bool {
 fn weigh_series(required: ReadingCount) -> Closed {
   claim if succeeds { result.readings.size == required }
   claim if succeeds { result.withdrawals == Series.withdraw.calls.size }
-  claim if succeeds { last dialog.confirm returned true }
+  claim if succeeds {
+    last dialog.ask(asked) returned answer
+      and asked == closing_question
+      and dialog.yes_or_no(answer) == true
+  }
 
   // Whatever the question, w leads to the menu, and no answer is read in any other way.
   claim after dialog.ask(_) returned answer {
@@ -236,10 +241,15 @@ fn weigh_series(required: ReadingCount) -> Closed {
 
     if series.next_slot() is some(slot) {
       weigh(edit series, slot)
-    } else if dialog.confirm("Close the series? Answer n to withdraw a weighing.") {
-      return series.close() else panic("no slot is empty")
-    } else {
-      offer_withdrawal(edit series)
+      continue
+    }
+
+    answer = dialog.ask(closing_question)
+    closes = if answers.is_withdrawal(answer) { false } else { dialog.yes_or_no(answer) }
+    match closes {
+      some(true) => return series.close() else panic("no slot is empty")
+      some(false) => offer_withdrawal(edit series)
+      none => dialog.say("Enter y to close the series, or w to withdraw a weighing.")
     }
   }
 }
