@@ -636,6 +636,17 @@ test "a menu that's taller than the terminal withdraws the line at its cursor" w
   })
 }
 
+test "typing a reading's name in the menu doesn't pick one whose mass has that number"
+    with scenarios {
+  in_lab(() => {
+    process = start_command("", has_terminal: true)
+    press(process, "", "Pipette ID:")
+    press(process, "{setup} {"99.7 0 ".repeat(8)}99.07 w ".replace(" ", "\r"), "Withdraw which")
+    press(process, "reading 9\r", "is withdrawn.")
+    expect screen(process).contains("Reading 9: 99.07 mg is withdrawn.")
+  })
+}
+
 test "Esc leaves the menu with nothing withdrawn" with scenarios {
   in_lab(() => {
     process = start_on_terminal()
