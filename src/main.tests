@@ -647,6 +647,27 @@ test "typing a reading's name in the menu doesn't pick one whose mass has that n
   })
 }
 
+// This is the worst case for a search, since every other weighing's mass is the number that's
+// typed, and is shorter than the right one's.
+test "typing any weighing's name or code withdraws it, whatever the masses look like"
+    with scenarios {
+  readings = each(10, 100)
+  position = if readings == 10 { each(0..19) } else { each(0, 19, 198) }
+  name = label_at(position).trim_suffix(":")
+  keys = each(name.lower_ascii(), code_at(position))
+  row = List.filled_by(
+    2 * readings - 1,
+    at => "{["", "-"][at % 2]}{if at == position { "7777.7777" } else { "{position / 2 + 1}" }}",
+  )
+  in_lab(() => {
+    process = start_command("--readings {readings}", has_terminal: true)
+    press(process, "", "Pipette ID:")
+    press(process, "{setup} {row.join(" ")} w ".replace(" ", "\r"), "Withdraw which")
+    press(process, "{keys}\r", "is withdrawn.")
+    expect screen(process).contains("{name}: {row[position]} mg is withdrawn.")
+  })
+}
+
 test "Esc leaves the menu with nothing withdrawn" with scenarios {
   in_lab(() => {
     process = start_on_terminal()
