@@ -34,6 +34,8 @@
 - The report and the certificate count the withdrawals, of readings and blanks together.
 - The conditions can't be changed once they're entered.
 - A yes-or-no question has no default. At the one about closing the series, `n` is the same as `w`.
+- On a terminal, the masses are listed above the menu. Typing searches only the weighings' names,
+  as in `reading 3` or `r3`, and Enter withdraws the closest match, which is at the cursor.
 - With no terminal, the menu lists codes such as `r3` and `b2`, and an empty line leaves it.
 - A pipette's ID can't be empty, contain `,`, `;`, `"` or a control character, or start with `=`,
   `+`, `-` or `@`.

@@ -9,7 +9,9 @@ import unicode
 import extra/prompt
 
 // `key` is what to type for this choice where there's no terminal.
-pub data Choice { key: Text, label: Text }
+pub data Choice { key: Text, name: Text, detail: Text }
+
+pub fn Choice.label(self) -> Text { "{@name}: {@detail}" }
 
 pub fn say(message: Str) { io.print_error(message) }
 
@@ -49,7 +51,11 @@ pub fn confirm(question: Str) -> Bool {
 // Returns the index of the choice, or none if the technician backs out. The cursor starts on the
 // last choice.
 pub fn choose(question: Str, choices: [Choice]) -> Size? {
-  var menu = prompt.Menu.new("{question} (Esc for none)", choices.map(choice => choice.label))
+  // Typing searches all of a line in the menu, and mustn't find one choice's name in another's
+  // detail. So the lines are just the names, and the details go above them, two to a row.
+  rows = choices.chunks(2).map(pair => pair.map(choice => choice.label()))
+  heading = "{unicode.format_table(rows, [])}{question} (Esc for none)"
+  var menu = prompt.Menu.new(heading, choices.map(choice => choice.name))
   menu.set_cursor(choices.size - 1)
   on_terminal(screen => with ScreenIo = screen { menu.select() })
     else choose_plainly(question, choices)
@@ -83,7 +89,7 @@ fn choose_plainly(question: Str, choices: [Choice]) -> Size? {
     }
   }
 
-  for choice in choices { say("  {choice.key.pad_end(4)} {choice.label}") }
+  for choice in choices { say("  {choice.key.pad_end(4)} {choice.label()}") }
   loop {
     answer = ask_plainly("{question} (Enter for none)").lower_ascii()
     if answer.is_empty() { return none }

@@ -242,7 +242,7 @@ test "the menu offers only what was weighed, and can be left" with scenarios {
 // A row holds a series' weighings as they're typed. Its even positions are the readings.
 fn code_at(position: Size) -> Text { "{["r", "b"][position % 2]}{position / 2 + 1}" }
 
-fn label_at(position: Size) -> Text { "{["Reading", "Blank"][position % 2]} {position / 2 + 1}:" }
+fn name_at(position: Size) -> Text { "{["Reading", "Blank"][position % 2]} {position / 2 + 1}" }
 
 // Returns a row that passes, and in which no two weighings are the same.
 fn good_row(readings: ReadingCount) -> List<Text> {
@@ -605,6 +605,23 @@ test "on a terminal, a weighing is withdrawn from a menu" with scenarios {
   })
 }
 
+fn name_at_cursor(process: HostProcess, rows: tui.Dimension) -> Text? {
+  line = try screen(process, rows).lines().first_where(line => line.starts_with("> "))
+  Text(line.trim_prefix("> ").trim_suffix("┃").trim())
+}
+
+test "the masses of ten readings and their blanks are all in view above the menu" with scenarios {
+  row = good_row(10)
+  in_lab(() => {
+    process = start_command("", has_terminal: true)
+    press(process, "", "Pipette ID:")
+    press(process, "{setup} {row.join(" ")} w ".replace(" ", "\r"), "> Reading 10")
+    for position, mass in row {
+      expect screen(process).contains("{name_at(position)}: {mass} mg")
+    }
+  })
+}
+
 // The menu has 19 lines, and shows at most ten. It starts on the last, and wraps at its ends.
 test "a menu that's taller than the terminal withdraws the line at its cursor" with scenarios {
   rows = each(5, 24)
@@ -614,19 +631,20 @@ test "a menu that's taller than the terminal withdraws the line at its cursor" w
     (8, "\u{1b}[A".repeat(10)),
     (0, "\u{1b}[A".repeat(18)),
     (1, "\u{1b}[B\u{1b}[B"),
-    (0, "Reading 1:"),
+    (0, "Reading 1"),
     (18, "r10"),
   )
   row = good_row(10)
   mistyped = mistyped_at(row, position)
-  line = "{label_at(position)} {mistyped[position]} mg"
+  name = name_at(position)
   in_lab(() => {
     process = start_command("", has_piped_output: true, has_terminal: true)
     process.resize(80, rows)
     press(process, "", "Pipette ID:", rows)
     press(process, "{setup} {mistyped.join(" ")} n ".replace(" ", "\r"), "Withdraw which", rows)
-    press(process, keys, "> {line}", rows)
-    press(process, "\r", "{line} is withdrawn.", rows)
+    process.type_text(keys)
+    expect becomes_true(5s, () => name_at_cursor(process, rows) == name)
+    press(process, "\r", "{name}: {mistyped[position]} mg is withdrawn.", rows)
     press(process, "{row[position]}\ry\r", "Confirm the verdict PASS", rows)
     process.type_text("y\r")
 
@@ -653,7 +671,7 @@ test "typing any weighing's name or code withdraws it, whatever the masses look 
     with scenarios {
   readings = each(10, 100)
   position = if readings == 10 { each(0..19) } else { each(0, 19, 198) }
-  name = label_at(position).trim_suffix(":")
+  name = name_at(position)
   keys = each(name.lower_ascii(), code_at(position))
   row = List.filled_by(
     2 * readings - 1,

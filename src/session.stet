@@ -82,8 +82,12 @@ fn menu_line(slot: Slot, mass: Milligrams) -> Choice {
   proved require mass >= 0
 
   match slot {
-    :reading(at) => Choice { key: "r{at + 1}", label: "Reading {at + 1}: {short(mass)} mg" }
-    :blank(at) => Choice { key: "b{at + 1}", label: "Blank {at + 1}: {short(-mass)} mg" }
+    :reading(at) => Choice {
+      key: "r{at + 1}",
+      name: "Reading {at + 1}",
+      detail: "{short(mass)} mg",
+    }
+    :blank(at) => Choice { key: "b{at + 1}", name: "Blank {at + 1}", detail: "{short(-mass)} mg" }
   }
 }
 
@@ -148,7 +152,7 @@ fn offer_withdrawal(edit series: Series) {
   chosen = dialog.choose("Withdraw which weighing?", entries.map(entry => entry.1)) else return
   (slot, choice) = entries[chosen]
   series.withdraw(slot)
-  dialog.say("{choice.label} is withdrawn.")
+  dialog.say("{choice.label()} is withdrawn.")
 }
 
 fn question_for(series: Series, slot: Slot) -> Text {
