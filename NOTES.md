@@ -8,8 +8,25 @@
    loss to every reading.
 3. **May a blank gain mass?** The program refuses one that does, since a forgotten minus sign would
    turn the correction around. After a real gain, the technician has to weigh that blank again.
+   Where the balance's noise is as large as the loss, that makes the correction too large.
 4. **Is one temperature enough?** SPEC.md asks only for the water's, so the air is taken to be at
    the same temperature, and the pipette's own thermal expansion isn't corrected for.
+5. **How large may a blank's loss be?** There's no limit that depends on the pipette, and the report
+   shows only the blanks' mean. So one mistyped blank can pass a bad pipette: at 100 µL, four
+   readings of 98.5 mg fail with blanks of -0.02, but pass if one is typed as -2. Even readings of 0
+   pass, with blanks of -99.7. The program could refuse a loss above some share of the volume.
+6. **Should a refused answer stop a piped check?** It's skipped, and the next line is tried, as for
+   a person. If the input has lines to spare, weighings are then left out of a saved certificate,
+   with only a hint on standard error. Twelve readings are judged on their first ten, and a blank
+   of 0.01 takes the next reading with it. Stopping is safer for data files, but not for a person
+   who types through a pipe.
+7. **Should the file be checked before a certificate is added?** It isn't, so the line is added to
+   any file that `--certificates` names, even one whose header is cut short or has other columns.
+   In a file that was saved again as UTF-16, the new line is unreadable, though it's reported as
+   saved. And a wrong folder is only noticed after the whole series.
+8. **Is 0.0001 µL fine enough?** Rounding the evaporation and the volumes moves the errors of a 1 µL
+   pipette by up to about 0.01 of a percentage point, which can decide a verdict that close to its
+   limit.
 
 ## Rules that must always hold
 1. A pipette passes only when both its systematic and its random error are within their limits,
@@ -25,8 +42,8 @@
   It's never rounded, and a decimal comma isn't accepted.
 - The water is from 0 to 40 °C, the pressure from 600 to 1100 hPa and the humidity from 0 to 100%,
   each with up to 2 decimal places. A mass is at most 100 g, with up to 4 decimal places in mg.
-- A reading of 0 is valid, since a pipette that delivers nothing has to fail. No reading is dropped
-  as an outlier.
+- A reading of 0 is valid, so that a pipette that delivers nothing gets a verdict. No reading or
+  blank is dropped as an outlier.
 - Volumes are rounded to 0.0001 µL before the errors are worked out. The errors are shown rounded
   away from zero, so one that looks within its limit is. An error exactly at its limit passes.
 - Volumes that are all 0 have a random error of 0.
