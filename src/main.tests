@@ -170,6 +170,16 @@ test "the report of any check agrees with the textbook" (bench: Bench) with scen
   })
 }
 
+test "a mistyped blank doesn't pass a bad pipette" with scenarios {
+  mistyped = each("98.5 -0.02 98.5 -2 98.5 -0.02 98.5", "0 -99.7 0 -99.7 0 -99.7 0")
+  in_lab(() => {
+    result = check_four("{setup} {mistyped} y y")
+    expect certified().is_empty() and result.exit_code == 3 and result.stdout == ""
+
+    expect check_four("{setup} 98.5 -0.02 98.5 -0.02 98.5 -0.02 98.5 y y").exit_code == 1
+  })
+}
+
 test "ten readings are required unless the command says otherwise" with scenarios {
   in_lab(() => {
     nine = "{setup}{" 99.7 0".repeat(9)}"
