@@ -16,6 +16,11 @@ fn is_pipette_id(text: Str) -> Bool {
 // What the technician enters before the first weighing.
 pub data Setup { pipette: PipetteId, nominal: Nominal, conditions: Conditions }
 
+// A blank may lose 1% of the nominal volume, counting 1 µL as 1 mg, or 0.05 mg if that's more.
+pub spec fn is_allowed_loss(loss: Loss, nominal: Nominal) -> Bool {
+  loss.units * 100 <= nominal.units or loss <= 0.05
+}
+
 // Only `Assessment.of` makes one, so there's no verdict without a complete series.
 pub type Assessment {
   pub readonly setup: Setup,
@@ -28,6 +33,9 @@ pub type Assessment {
   // The corrections are those of this check's own conditions and blanks.
   claim @z == @setup.conditions.z_factor()
   claim conversion.is_mean_loss(@evaporation, @weighings.blanks)
+
+  // No blank over its limit enters a result.
+  claim every loss in @weighings.blanks { is_allowed_loss(loss, @setup.nominal) }
 
   // Each reading gives one volume, and nothing else does.
   claim @volumes.size == @weighings.readings.size
@@ -76,4 +84,23 @@ pub proof fn larger_losses_never_lower_a_volume(less: Assessment, more: Assessme
   prove every i in 0..less.volumes.size { less.volumes[i] <= more.volumes[i] }
 
   prove less.volumes.sum(volume => volume.units) <= more.volumes.sum(volume => volume.units)
+}
+
+// Blanks can't make up for water that wasn't delivered. Whatever they are, a pipette fails if each
+// reading is under 90% of its volume, and so one that delivers nothing always does.
+pub proof fn a_pipette_that_delivers_too_little_fails(check: Assessment) {
+  require every reading in check.weighings.readings {
+    reading.units * 10 < check.setup.nominal.units * 9
+  }
+
+  claim check.verdict() == :fail
+
+  spec nominal = check.setup.nominal
+  spec blanks = check.weighings.blanks
+  spec most = nominal.units / 20
+  prove every loss in blanks { loss.units <= most }
+  prove blanks.sum(loss => loss.units) <= blanks.size * most
+  prove check.evaporation.units <= most
+  prove every volume in check.volumes { volume.units * 100 <= nominal.units * 97 }
+  accuracy.a_pipette_that_is_always_off_fails(check.volumes, nominal)
 }
