@@ -11,20 +11,16 @@
    Where the balance's noise is as large as the loss, that makes the correction too large.
 4. **Is one temperature enough?** SPEC.md asks only for the water's, so the air is taken to be at
    the same temperature, and the pipette's own thermal expansion isn't corrected for.
-5. **How large may a blank's loss be?** There's no limit that depends on the pipette, and the report
-   shows only the blanks' mean. So one mistyped blank can pass a bad pipette: at 100 µL, four
-   readings of 98.5 mg fail with blanks of -0.02, but pass if one is typed as -2. Even readings of 0
-   pass, with blanks of -99.7. The program could refuse a loss above some share of the volume.
-6. **Should a refused answer stop a piped check?** It's skipped, and the next line is tried, as for
+5. **Should a refused answer stop a piped check?** It's skipped, and the next line is tried, as for
    a person. If the input has lines to spare, weighings are then left out of a saved certificate,
    with only a hint on standard error. Twelve readings are judged on their first ten, and a blank
    of 0.01 takes the next reading with it. Stopping is safer for data files, but not for a person
    who types through a pipe.
-7. **Should the file be checked before a certificate is added?** It isn't, so the line is added to
+6. **Should the file be checked before a certificate is added?** It isn't, so the line is added to
    any file that `--certificates` names, even one whose header is cut short or has other columns.
    In a file that was saved again as UTF-16, the new line is unreadable, though it's reported as
    saved. And a wrong folder is only noticed after the whole series.
-8. **Is 0.0001 µL fine enough?** Rounding the evaporation and the volumes moves the errors of a 1 µL
+7. **Is 0.0001 µL fine enough?** Rounding the evaporation and the volumes moves the errors of a 1 µL
    pipette by up to about 0.01 of a percentage point, which can decide a verdict that close to its
    limit.
 
@@ -36,6 +32,7 @@
 4. Raising the evaporation correction, or any blank's loss, never lowers a computed volume.
 5. A certificate is saved only for a verdict that I confirmed, and it says what I was shown.
 6. Saving a certificate never harms the ones that are already in the file.
+7. No blank over its limit enters a result, so a pipette that delivers nothing always fails.
 
 ## Other rules
 - An answer that's out of range, or has too many decimal places, is refused and asked for again.

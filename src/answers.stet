@@ -18,9 +18,13 @@ pub fn humidity(answer: Str) -> Humidity? { Humidity.of(try Hundredths.read(answ
 pub fn reading(answer: Str) -> Reading? { Reading.of(try Milligrams.read(answer)) }
 
 // A blank is typed as the tared balance shows it, so a loss is negative.
-pub fn blank(answer: Str) -> Loss? {
+pub fn blank(answer: Str, max_loss: Loss) -> Loss? {
+  claim every loss: Loss {
+    (result == loss) == (Milligrams.read(answer) == -loss and loss <= max_loss)
+  }
+
   shown = try Milligrams.read(answer)
-  if -100_000 <= shown <= 0 { -shown } else { none }
+  if -max_loss <= shown <= 0 { -shown } else { none }
 }
 
 pub fn is_withdrawal(answer: Str) -> Bool { answer.lower_ascii() is "w" | "withdraw" }

@@ -16,9 +16,10 @@ test "a reading is never rounded or guessed at" {
   expect reading(each("", "99.81255", "99,8", "99.8 mg", "9 9", "nan", "inf", "1e999")) is none
 }
 
-test "a blank is a loss" {
-  expect blank("-0.02") == 0.02 and blank("0") == 0 and blank("-0.00") == 0
-  expect blank(each("0.02", "-100000.0001", "-922337203685477.5808")) is none
+test "a blank is a loss, up to the limit" {
+  expect blank("-0.02", 1) == 0.02 and blank("0", 1) == 0 and blank("-0.00", 1) == 0
+  expect blank("-1", 1) == 1
+  expect blank(each("0.02", "-1.0001", "-100000.0001", "-922337203685477.5808"), 1) is none
 }
 
 test "no ID can shift a certificate's columns or run as a formula" {

@@ -1,6 +1,6 @@
 // Puts the parts together: from a closed series to its volumes, errors and verdict.
 import ./accuracy { Accuracy, Nominal, Verdict, Volumes }
-import ./conversion { Conditions, Loss, ZFactor }
+import ./conversion { Conditions, Loss, Milligrams, ZFactor }
 import ./series { Closed }
 
 // An ID needs no quotes in a CSV, where a crash could leave one open and so spoil later lines. Nor
@@ -19,6 +19,12 @@ pub data Setup { pipette: PipetteId, nominal: Nominal, conditions: Conditions }
 // A blank may lose 1% of the nominal volume, counting 1 µL as 1 mg, or 0.05 mg if that's more.
 pub spec fn is_allowed_loss(loss: Loss, nominal: Nominal) -> Bool {
   loss.units * 100 <= nominal.units or loss <= 0.05
+}
+
+pub fn max_loss(nominal: Nominal) -> Loss {
+  claim every loss: Loss { (loss <= result) == is_allowed_loss(loss, nominal) }
+
+  max(Milligrams.units(nominal.units / 100), 0.05)
 }
 
 // Only `Assessment.of` makes one, so there's no verdict without a complete series.
@@ -51,6 +57,8 @@ pub type Assessment {
   claim (@accuracy.verdict() == :pass) == accuracy.meets_limits(@volumes, @setup.nominal)
 
 pub fn Assessment.of(setup: Setup, weighings: Closed) -> Assessment {
+  proved require every loss in weighings.blanks { is_allowed_loss(loss, setup.nominal) }
+
   claim result.setup == setup and result.weighings == weighings
 
   z = setup.conditions.z_factor()

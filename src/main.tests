@@ -67,8 +67,8 @@ test "a check in a warm lab on a mountain" with scenarios {
   })
 }
 
-// How far a delivery is from the nominal volume, and how much a blank loses, in 0.01% of that
-// volume.
+// How far a delivery is from the nominal volume, in 0.01% of that volume, and how much a blank
+// loses, in 255ths of its limit.
 data Delivery { deviation: Deviation, loss: u8 }
 type Deviation = Int where -300 <= it <= 300
 type Deliveries = List<Delivery> where 4 <= it.size <= 12
@@ -89,11 +89,17 @@ fn Bench.mass(self, share: Int) -> F64 {
   (F64(@nominal) * F64(share) / @z_factor()).round() / 10_000.0
 }
 
-fn Bench.readings(self) -> List<F64> {
-  @deliveries.map(delivery => @mass(10_000 + delivery.deviation - delivery.loss))
+fn Bench.loss(self, delivery: Delivery) -> F64 {
+  (textbook.max_loss(F64(@nominal)) * 10_000.0 * F64(delivery.loss) / 255.0).floor() / 10_000.0
 }
 
-fn Bench.losses(self) -> List<F64> { @deliveries[1..].map(delivery => @mass(delivery.loss)) }
+fn Bench.readings(self) -> List<F64> {
+  @deliveries.map(delivery => {
+    number((@mass(10_000 + delivery.deviation) - @loss(delivery)).to_fixed(4))
+  })
+}
+
+fn Bench.losses(self) -> List<F64> { @deliveries[1..].map(delivery => @loss(delivery)) }
 
 // The first reading is mistyped and withdrawn this many times.
 fn Bench.run(self, withdrawals: Withdrawals = 0) -> CommandResult {
@@ -180,6 +186,25 @@ test "a mistyped blank doesn't pass a bad pipette" with scenarios {
   })
 }
 
+test "a blank may lose just what its pipette allows, and the hint says how much" with scenarios {
+  (nominal, limit, over) = each(
+    ("1", "0.05", "0.0501"),
+    ("2", "0.05", "0.0501"),
+    ("5.0099", "0.05", "0.0501"),
+    ("5.01", "0.0501", "0.0502"),
+    ("100", "1", "1.0001"),
+    ("20000", "200", "200.0001"),
+  )
+  in_lab(() => {
+    refused = check_four("P-17 {nominal} 21.5 1013 50 0 -{over}")
+    expect refused.stderr.contains("Enter 0 or a loss of up to {limit} mg,")
+
+    empty = check_four("P-17 {nominal} 21.5 1013 50 0{" -{limit} 0".repeat(3)} y y")
+    expect number(shown(empty.stdout, "Evaporation")[0]) == number(limit)
+    expect certified() == ["pipette verdict", "P-17 FAIL"]
+  })
+}
+
 test "ten readings are required unless the command says otherwise" with scenarios {
   in_lab(() => {
     nine = "{setup}{" 99.7 0".repeat(9)}"
@@ -221,7 +246,7 @@ test "a withdrawn weighing changes nothing but the count of withdrawals" with sc
   mistyped = each(
     "996 w r1 99.6 -0.02 99.8 -0.02 99.7 -0.02 99.9 y y",
     "99.6 -0.02 9.8 -0.02 99.7 W R2 99.8 -0.02 99.9 y y",
-    "99.6 -2 99.8 withdraw b1 -0.02 -0.02 99.7 -0.02 99.9 y y",
+    "99.6 -0.2 99.8 withdraw b1 -0.02 -0.02 99.7 -0.02 99.9 y y",
     "99.6 -0.02 99.8 -0.02 99.7 -0.02 999 n r4 99.9 y y",
   )
   in_lab(() => {
@@ -254,15 +279,18 @@ fn code_at(position: Size) -> Text { "{["r", "b"][position % 2]}{position / 2 + 
 
 fn name_at(position: Size) -> Text { "{["Reading", "Blank"][position % 2]} {position / 2 + 1}" }
 
-// Returns a row that passes, and in which no two weighings are the same.
+// Returns a row in which no two weighings are the same. It passes, but so narrowly that one blank
+// at its limit would fail it, even among 100 readings.
 fn good_row(readings: ReadingCount) -> List<Text> {
-  List.filled_by(2 * readings - 1, at => "{["99.7", "-0.0"][at % 2]}{(2 * at + 1).zero_pad(3)}")
+  List.filled_by(2 * readings - 1, at => {
+    if at % 2 == 0 { "100.{4401 + 2 * at}" } else { "-0.0{(2 * at + 1).zero_pad(3)}" }
+  })
 }
 
 // It's so far off that it would change the verdict.
 fn mistyped_at(row: [Text], position: Size) -> List<Text> {
   var mistyped = copy row
-  mistyped[position] = if position % 2 == 0 { "997" } else { "-200" }
+  mistyped[position] = if position % 2 == 0 { "997" } else { "-1" }
   mistyped
 }
 
@@ -311,7 +339,12 @@ test "any run of weighings and withdrawals ends as a model says" (steps: List<St
     match step {
       :weigh(mass) | :fill(mass) => for at in 0..row.size {
         if row[at] is not none { continue }
-        answer = "{["", "-"][at % 2]}{mass}.{at.zero_pad(2)}"
+        answer = if at % 2 == 0 {
+          "{mass}.{at.zero_pad(2)}"
+        } else {
+          "-0.{mass.zero_pad(3)}{at / 2}"
+        }
+
         typed.push(answer)
         row[at] = answer
         if step is :weigh(_) { break }
@@ -685,12 +718,13 @@ test "typing any weighing's name or code withdraws it, whatever the masses look 
   keys = each(name.lower_ascii(), code_at(position))
   row = List.filled_by(
     2 * readings - 1,
-    at => "{["", "-"][at % 2]}{if at == position { "7777.7777" } else { "{position / 2 + 1}" }}",
+    at => "{["", "-"][at % 2]}{if at == position { "77.7777" } else { "{position / 2 + 1}" }}",
   )
   in_lab(() => {
     process = start_command("--readings {readings}", has_terminal: true)
     press(process, "", "Pipette ID:")
-    press(process, "{setup} {row.join(" ")} w ".replace(" ", "\r"), "Withdraw which")
+    press(process, "P-17\r20000\r21.5\r1013\r50\r", "Reading 1 of")  // It allows such blanks.
+    press(process, "{row.join(" ")} w ".replace(" ", "\r"), "Withdraw which")
     press(process, "{keys}\r", "is withdrawn.")
     expect screen(process).contains("{name}: {row[position]} mg is withdrawn.")
   })

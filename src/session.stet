@@ -1,7 +1,7 @@
 // Leads the technician through one check.
 import ./answers
 import ./assessment { Assessment, Setup }
-import ./conversion { Conditions, Milligrams }
+import ./conversion { Conditions, Loss, Milligrams }
 import ./dialog { Choice }
 import ./report { short }
 import ./series { Closed, ReadingCount, Series, Slot }
@@ -76,7 +76,10 @@ const instructions = """
 
 const closing_question = "Close the series? (y, or w to withdraw a weighing)"
 const reading_hint = "Enter a mass from 0 to 100000, with at most 4 decimal places."
-const blank_hint = "Enter 0 or a loss such as -0.02, with at most 4 decimal places."
+
+fn blank_hint(max_loss: Loss) -> Text {
+  "Enter 0 or a loss of up to {short(max_loss)} mg, such as -0.02, with at most 4 decimal places."
+}
 
 fn menu_line(slot: Slot, mass: Milligrams) -> Choice {
   proved require mass >= 0
@@ -163,7 +166,7 @@ fn question_for(series: Series, slot: Slot) -> Text {
 }
 
 // Asks once for a slot's mass. The slot stays empty if the answer is anything else.
-fn weigh(edit series: Series, slot: Slot) {
+fn weigh(edit series: Series, slot: Slot, max_loss: Loss) {
   proved require series.next_slot() == slot
 
   claim series.readings.size == old series.readings.size
@@ -177,7 +180,7 @@ fn weigh(edit series: Series, slot: Slot) {
       series.record_reading(at, mass)
     }
     :blank(at) => {
-      loss = answers.blank(answer) else return dialog.say(blank_hint)
+      loss = answers.blank(answer, max_loss) else return dialog.say(blank_hint(max_loss))
       series.record_blank(at, loss)
     }
   }
@@ -195,8 +198,12 @@ spec fn is_empty_or_recorded(slot: Slot, mass: Milligrams?) -> Bool {
 }
 
 // The series closes before any result is shown, so the verdict can't guide a withdrawal.
-fn weigh_series(required: ReadingCount) -> Closed {
+fn weigh_series(required: ReadingCount, max_loss: Loss) -> Closed {
   claim if succeeds { result.readings.size == required }
+  claim if succeeds {
+    every loss in result.blanks { loss <= max_loss }
+  }
+
   claim if succeeds { result.withdrawals == Series.withdraw.calls.size }
   claim if succeeds {
     last dialog.ask(asked) returned answer
@@ -231,12 +238,13 @@ fn weigh_series(required: ReadingCount) -> Closed {
   claim before Series.record_blank(series, at, loss) {
     last dialog.ask(asked) returned answer
       and asked == question_for(series, :blank(at))
-      and answers.blank(answer) == loss
+      and answers.blank(answer, max_loss) == loss
   }
 
   dialog.say(instructions)
   var series = Series.new(required)
   loop {
+    invariant every blank in series.blanks { (blank else 0) <= max_loss }
     invariant series.withdrawals == Series.withdraw.calls.size
     invariant every slot: Slot { is_empty_or_recorded(slot, series.mass(slot)) }
     invariant after Series.withdraw(_, slot) returned _ {
@@ -244,7 +252,7 @@ fn weigh_series(required: ReadingCount) -> Closed {
     }
 
     if series.next_slot() is some(slot) {
-      weigh(edit series, slot)
+      weigh(edit series, slot, max_loss)
       continue
     }
 
@@ -267,6 +275,11 @@ pub fn check_pipette(required: ReadingCount) -> Assessment {
       and result.weighings == weighings
   }
 
+  // Blanks are held to this pipette's own limit, and to no tighter one.
+  claim before weigh_series(_, max_loss) {
+    last ask_setup returned entered and max_loss == assessment.max_loss(entered.nominal)
+  }
+
   setup = ask_setup()
-  Assessment.of(setup, weigh_series(required))
+  Assessment.of(setup, weigh_series(required, assessment.max_loss(setup.nominal)))
 }

@@ -46,3 +46,6 @@ pub fn limits(nominal: F64) -> (F64, F64) {
   (_, systematic, random) = rows.first_where(row => nominal > row.0) else return (2.5, 2.0)
   (systematic, random)
 }
+
+// Returns the most that a blank may lose, in mg, by the rule in README.md.
+pub fn max_loss(nominal: F64) -> F64 { max(nominal / 100.0, 0.05) }

@@ -28,14 +28,16 @@ expect_text() {
 answers 100 10 99.7 -0.02 | expect_exit 0
 expect_text out 'Mean volume        100.0360 µL'
 
-# The longest series, with the largest masses.
-answers 1 100 100000 -100000 | expect_exit 1 --readings 100
-expect_text out 'Mean volume        200633.8000 µL'
+# The longest series, with the largest masses, for the smallest and the largest pipette.
+answers 1 100 100000 -0.05 | expect_exit 1 --readings 100
+expect_text out 'Mean volume        100316.9502 µL'
+answers 20000 100 100000 -200 | expect_exit 1 --readings 100
+expect_text out 'Mean volume        100517.5338 µL'
 
 answers 100 9 99.7 -0.02 | expect_exit 3
 test ! -s out
 
-test "$(cut -d, -f16 certificates.csv | paste -sd " ")" = 'verdict PASS FAIL'
+test "$(cut -d, -f16 certificates.csv | paste -sd " ")" = 'verdict PASS FAIL FAIL'
 
 answers 100 10 99.7 -0.02 | expect_exit 3 --certificates missing/lab.csv
 expect_text err 'no such file or folder'
