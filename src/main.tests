@@ -43,10 +43,10 @@ const mountain_report = """
 
   Pipette M-2, 1000 µL, at 28.35 °C, 842.7 hPa and 71% humidity
 
-  Reading  Mass (mg)  Volume (µL)
-        1   994.1000     998.8983
-        2   995.3200    1000.1240
-        3   993.8000     998.5968
+  Reading  Mass (mg)  Volume (µL)  Blank (mg)
+        1   994.1000     998.8983     -0.1100
+        2   995.3200    1000.1240     -0.0800
+        3   993.8000     998.5968     -0.1000
         4   994.9000     999.7020
 
   Z factor           1.004729 µL/mg
@@ -64,6 +64,60 @@ test "a check in a warm lab on a mountain" with scenarios {
   in_lab(() => {
     result = check_four(mountain_check)
     expect result.exit_code == 0 and result.stdout == mountain_report
+  })
+}
+
+test "the report lists each blank, whether it's 0 or at its limit" with scenarios {
+  in_lab(() => {
+    result = check_four("P-17 100 21.5 1013 50 99.3 -1 99.5 0 99.4 -0.02 99.6 y y")
+    expect result.exit_code == 0
+    expect result.stdout == """
+
+      Pipette P-17, 100 µL, at 21.5 °C, 1013 hPa and 50% humidity
+
+      Reading  Mass (mg)  Volume (µL)  Blank (mg)
+            1    99.3000      99.9558     -1.0000
+            2    99.5000     100.1564      0.0000
+            3    99.4000     100.0561     -0.0200
+            4    99.6000     100.2567
+
+      Z factor           1.003169 µL/mg
+      Evaporation        0.3400 mg per reading
+      Withdrawn          0 weighings
+      Mean volume        100.1063 µL
+      Systematic error   +0.107%, within the limit of ±0.8%
+      Random error (CV)  0.130%, within the limit of 0.3%
+      Verdict            PASS
+
+
+      """
+  })
+}
+
+test "a 2 µL pipette passes with a blank of 0.05 mg" with scenarios {
+  in_lab(() => {
+    result = check_four("P-2 2 20 1000 45 1.96 -0.05 1.95 -0.03 1.97 -0.04 1.94 y y")
+    expect result.exit_code == 0
+    expect result.stdout == """
+
+      Pipette P-2, 2 µL, at 20 °C, 1000 hPa and 45% humidity
+
+      Reading  Mass (mg)  Volume (µL)  Blank (mg)
+            1     1.9600       2.0057     -0.0500
+            2     1.9500       1.9956     -0.0300
+            3     1.9700       2.0157     -0.0400
+            4     1.9400       1.9856
+
+      Z factor           1.002838 µL/mg
+      Evaporation        0.0400 mg per reading
+      Withdrawn          0 weighings
+      Mean volume        2.0007 µL
+      Systematic error   +0.033%, within the limit of ±2.5%
+      Random error (CV)  0.648%, within the limit of 2%
+      Verdict            PASS
+
+
+      """
   })
 }
 
@@ -150,6 +204,8 @@ test "the report of any check agrees with the textbook" (bench: Bench) with scen
 
     rows = shown_rows(result.stdout)
     expect rows.map(row => number(row[1])) == bench.readings()
+    expect rows.filter_map(row => row.get(3).map(blank => -number(blank))) == bench.losses()
+    expect rows[rows.size - 1].size == 3
     volumes = rows.map(row => number(row[2]))
     for at, reading in bench.readings() {
       expect volumes[at].is_near((reading + evaporation) * z, 0.000051)

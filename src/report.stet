@@ -20,13 +20,16 @@ fn heading(setup: Setup) -> Text {
     + "{short(conditions.pressure)} hPa and {short(conditions.humidity)}% humidity"
 }
 
+// Each blank is beside the reading that it follows, and is negative as it was typed.
 fn volume_table(assessment: Assessment) -> Text {
-  var rows: List<List<Text>> = [["Reading", "Mass (mg)", "Volume (µL)"]]
+  var rows: List<List<Text>> = [["Reading", "Mass (mg)", "Volume (µL)", "Blank (mg)"]]
   for at, mass in assessment.weighings.readings {
-    rows.push(["{at + 1}", "{mass}", "{assessment.volumes[at]}"])
+    var row: List<Text> = ["{at + 1}", "{mass}", "{assessment.volumes[at]}"]
+    if assessment.weighings.blanks.get(at) is some(loss) { row.push("{-loss}") }
+    rows.push(row)
   }
 
-  unicode.format_table(rows, [:right, :right, :right])
+  unicode.format_table(rows, [:right, :right, :right, :right])
 }
 
 fn summary(assessment: Assessment) -> Text {

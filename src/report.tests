@@ -4,10 +4,10 @@ test "the report of a pipette that passes" {
   expect results(assess([99.6, 99.8, 99.7, 99.9], 0.02)) == """
     Pipette P-17, 100 µL, at 21.5 °C, 1013 hPa and 50% humidity
 
-    Reading  Mass (mg)  Volume (µL)
-          1    99.6000      99.9357
-          2    99.8000     100.1363
-          3    99.7000     100.0360
+    Reading  Mass (mg)  Volume (µL)  Blank (mg)
+          1    99.6000      99.9357     -0.0200
+          2    99.8000     100.1363     -0.0200
+          3    99.7000     100.0360     -0.0200
           4    99.9000     100.2366
 
     Z factor           1.003169 µL/mg
