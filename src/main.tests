@@ -270,6 +270,26 @@ test "ten readings are required unless the command says otherwise" with scenario
   })
 }
 
+// Expects that the check was stopped by this line of its input.
+fn expect_stop_at(line_number: Int, result: CommandResult) {
+  expect certified().is_empty() and result.exit_code == 3
+  expect result.stderr.contains("line {line_number} ")
+}
+
+test "no piped weighing is left out of a certificate" with scenarios {
+  (answers, line_number) = each(
+    ("{setup} 99.6 -0.02 99.8 -0.02 99.7 -0.02 99.9 -0.02 90 y y", 13),
+    ("{setup} 99.6 0.02 90 -0.02 99.8 -0.02 99.7 -0.02 99.9 y y", 7),
+    ("{setup} 98.5 -0.02 98.5 -2 98.5 -0.02 98.5 y y", 9),
+    ("P-2 2 20 1000 45 1.96 -0.0501 -0.05 1.95 -0.03 1.97 -0.04 1.94 y y", 7),
+  )
+  in_lab(() => {
+    result = check_four(answers)
+    expect_stop_at(line_number, result)
+    expect result.stdout == ""
+  })
+}
+
 test "a refused answer is asked for again, and doesn't count" with scenarios {
   in_lab(() => {
     result = check_four(
