@@ -6,6 +6,7 @@ import io
 import screen_io { Interrupted }
 import system
 import ./accuracy { Verdict }
+import ./answers
 import ./assessment { Assessment }
 import ./certificate
 import ./dialog
@@ -26,6 +27,22 @@ claim before certificate.save(_, saved) {
 }
 
 claim before certificate.save(_, _) { certificate.save never returned _ }
+
+// Unless a person types at a terminal, nothing is saved once an answer has been refused.
+claim before certificate.save(_, _) {
+  Terminal.is_terminal(:input) returned true or not has_refused_an_answer()
+}
+
+spec fn has_refused_an_answer() -> Bool {
+  answers.pipette returned none
+    or answers.nominal returned none
+    or answers.temperature returned none
+    or answers.pressure returned none
+    or answers.humidity returned none
+    or answers.reading returned none
+    or answers.blank returned none
+    or dialog.yes_or_no returned none
+}
 
 // They're only asked once that assessment's report has been printed.
 claim before confirm_verdict(assessment) {

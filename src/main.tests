@@ -290,6 +290,22 @@ test "no piped weighing is left out of a certificate" with scenarios {
   })
 }
 
+// This check meets every question but "Try again?". It leaves the menu twice, by an empty line.
+const every_question = "{setup} 9.6 w r1 99.6 w  -0.02 99.8 -0.02 99.7 -0.02 99.9 n  y y"
+
+// Returns that check's input, with a line that no question takes after this many of the others.
+fn with_slip(after: Size) -> List<u8> {
+  slip: List<u8> = each(copy "99,8".bytes, [0xff])
+  answers = every_question.split(' ').map(answer => "{answer}\n")
+  concat([answers[..after].join(""), slip, "\n", answers[after..].join("")])
+}
+
+test "a refused line stops a piped check, whichever question it answers" with scenarios {
+  after = each(0..every_question.split(' ').count())
+  input = with_slip(after)
+  in_lab(() => expect_stop_at(after + 1, run_command("--readings 4", input)))
+}
+
 test "a refused answer is asked for again, and doesn't count" with scenarios {
   in_lab(() => {
     result = check_four(
