@@ -11,16 +11,11 @@
    Where the balance's noise is as large as the loss, that makes the correction too large.
 4. **Is one temperature enough?** SPEC.md asks only for the water's, so the air is taken to be at
    the same temperature, and the pipette's own thermal expansion isn't corrected for.
-5. **Should a refused answer stop a piped check?** It's skipped, and the next line is tried, as for
-   a person. If the input has lines to spare, weighings are then left out of a saved certificate,
-   with only a hint on standard error. Twelve readings are judged on their first ten, and a blank
-   of 0.01 takes the next reading with it. Stopping is safer for data files, but not for a person
-   who types through a pipe.
-6. **Should the file be checked before a certificate is added?** It isn't, so the line is added to
+5. **Should the file be checked before a certificate is added?** It isn't, so the line is added to
    any file that `--certificates` names, even one whose header is cut short or has other columns.
    In a file that was saved again as UTF-16, the new line is unreadable, though it's reported as
    saved. And a wrong folder is only noticed after the whole series.
-7. **Is 0.0001 µL fine enough?** Rounding the evaporation and the volumes moves the errors of a 1 µL
+6. **Is 0.0001 µL fine enough?** Rounding the evaporation and the volumes moves the errors of a 1 µL
    pipette by up to about 0.01 of a percentage point, which can decide a verdict that close to its
    limit.
 
@@ -33,10 +28,12 @@
 5. A certificate is saved only for a verdict that I confirmed, and it says what I was shown.
 6. Saving a certificate never harms the ones that are already in the file.
 7. No blank over its limit enters a result, so a pipette that delivers nothing always fails.
+8. A piped check that had an answer refused saves no certificate.
 
 ## Other rules
-- An answer that's out of range, or has too many decimal places, is refused and asked for again.
-  It's never rounded, and a decimal comma isn't accepted.
+- An answer that's out of range, or has too many decimal places, is refused. It's never rounded, and
+  a decimal comma isn't accepted.
+- A `w` with nothing to withdraw is a refused answer, and so is a line that isn't UTF-8.
 - The water is from 0 to 40 °C, the pressure from 600 to 1100 hPa and the humidity from 0 to 100%,
   each with up to 2 decimal places. A mass is at most 100 g, with up to 4 decimal places in mg.
 - A reading of 0 is valid, so that a pipette that delivers nothing gets a verdict. No reading or

@@ -1,6 +1,6 @@
 // Asks the technician questions: with a line editor and menus on a terminal, and otherwise as plain
 // lines. They go to standard error, which leaves standard output for the report. A question
-// fails with Interrupted at Ctrl-C or at the end of the input.
+// fails with Interrupted at Ctrl-C or at the end of the input, and with Refused as `refuse` does.
 import io
 import screen_io { Interrupted, ScreenIo }
 import system
@@ -13,7 +13,37 @@ pub data Choice { key: Text, name: Text, detail: Text }
 
 pub fn Choice.label(self) -> Text { "{@name}: {@detail}" }
 
+// Counts the plain lines that have been read, so that a refused one can be named.
+pub port InputLines {
+  add_one()
+  count() readonly -> Size
+}
+
+pub data LineCounter { lines: Size = 0 }
+
+pub LineCounter is InputLines {
+  fn add_one(edit self) { @lines += 1 }
+  fn count(self) -> Size { @lines }
+}
+
+// An answer that was piped in was refused. The input's lines count from 1.
+pub data Refused { line_number: Size }
+
 pub fn say(message: Str) { io.print_error(message) }
+
+// Refuses the latest answer. Only a person can be asked again. In a pipe, the next line is meant
+// for the next question, so there this fails.
+pub fn refuse(hint: Str) {
+  claim if succeeds { Terminal.is_terminal(:input) returned true }
+
+  say(hint)
+  if not Terminal.is_terminal(:input) { fail Refused { line_number: InputLines.count() } }
+}
+
+// Nothing has been refused so far, or else a person is typing.
+pub spec fn has_skipped_no_line() -> Bool {
+  Terminal.is_terminal(:input) returned true or refuse never called
+}
 
 // Returns none if there's no terminal to ask on. Answers that are piped in always come first.
 fn on_terminal<R: Owned>(f: fn(terminal.PromptIo) -> R fails Interrupted) -> R? {
@@ -63,10 +93,13 @@ pub fn choose(question: Str, choices: [Choice]) -> Size? {
 
 fn ask_plainly(question: Str) -> Text {
   loop {
+    invariant has_skipped_no_line()
+
     _ = Stderr.write("{question}: ".bytes)
     line = io.read_stdin_line(system.no_limit) else fail Interrupted {}
+    InputLines.add_one()
     if line.utf8() is some(answer) { return unicode.trim(answer) }
-    say("That isn't UTF-8 text.")
+    refuse("That isn't UTF-8 text.")
   }
 }
 
@@ -76,8 +109,11 @@ fn confirm_plainly(question: Str) -> Bool {
   }
 
   loop {
+    invariant has_skipped_no_line()
+    invariant refuse called or yes_or_no never returned none
+
     if yes_or_no(ask_plainly("{question} [y/n]")) is some(is_yes) { return is_yes }
-    say("Enter y or n.")
+    refuse("Enter y or n.")
   }
 }
 
@@ -91,9 +127,11 @@ fn choose_plainly(question: Str, choices: [Choice]) -> Size? {
 
   for choice in choices { say("  {choice.key.pad_end(4)} {choice.label()}") }
   loop {
+    invariant has_skipped_no_line()
+
     answer = ask_plainly("{question} (Enter for none)").lower_ascii()
     if answer.is_empty() { return none }
     if choices.find_where(choice => choice.key == answer) is some(at) { return at }
-    say("Enter one of the codes on the left.")
+    refuse("Enter one of the codes on the left.")
   }
 }

@@ -6,7 +6,6 @@ import io
 import screen_io { Interrupted }
 import system
 import ./accuracy { Verdict }
-import ./answers
 import ./assessment { Assessment }
 import ./certificate
 import ./dialog
@@ -29,20 +28,8 @@ claim before certificate.save(_, saved) {
 claim before certificate.save(_, _) { certificate.save never returned _ }
 
 // Unless a person types at a terminal, nothing is saved once an answer has been refused.
-claim before certificate.save(_, _) {
-  Terminal.is_terminal(:input) returned true or not has_refused_an_answer()
-}
-
-spec fn has_refused_an_answer() -> Bool {
-  answers.pipette returned none
-    or answers.nominal returned none
-    or answers.temperature returned none
-    or answers.pressure returned none
-    or answers.humidity returned none
-    or answers.reading returned none
-    or answers.blank returned none
-    or dialog.yes_or_no returned none
-}
+claim before certificate.save(_, _) { session.has_reported_refusals() }
+claim before certificate.save(_, _) { dialog.has_skipped_no_line() }
 
 // They're only asked once that assessment's report has been printed.
 claim before confirm_verdict(assessment) {
@@ -90,6 +77,9 @@ fn save_with_retries(file: Path, line: Str) {
   claim if succeeds { certificate.save returned _ }
 
   loop {
+    invariant dialog.has_skipped_no_line()
+    invariant session.has_reported_refusals()
+
     {
       certificate.save(file, line)
       return dialog.say("The certificate is saved in {file.text()}.")
@@ -125,10 +115,14 @@ fn main() -> u8 {
   claim run called or cli.read<Options> failed
 
   options = cli.read<Options>("pipette-check") catch e { return cli.report(e) }
-  verdict = run(options) catch e {
+  verdict = with dialog.InputLines = dialog.LineCounter {} { run(options) } catch e {
     return match e {
       Declined(_) | Interrupted(_) =>
         io.report(3, "pipette-check: stopped without saving a certificate")
+      dialog.Refused(refused) => io.report(
+        3,
+        "pipette-check: line {refused.line_number} was refused, so no certificate was saved",
+      )
       io.Error(error) => io.report(3, "pipette-check: no certificate was saved: {error}")
       system.FsError(error) => io.report(3, "pipette-check: the terminal failed: {error}")
     }

@@ -23,6 +23,19 @@ fn lines(answers: Str) -> Text { answers.replace(" ", "\n") + "\n" }
 
 fn check_four(answers: Str) -> CommandResult { run_command("--readings 4", input: lines(answers)) }
 
+// Types the answers at a terminal that shows the questions as plain lines.
+fn type_plainly(answers: [u8], readings: ReadingCount = 4) -> CommandResult {
+  process =
+    start_command("TERM=dumb --readings {readings}", has_piped_output: true, has_terminal: true)
+  process.type_bytes(answers)
+  exit_code = process.wait_for_exit(1m) else panic("it's waiting for another answer")
+  CommandResult {
+    exit_code,
+    stdout: process.stdout(),
+    stderr: process.terminal_output().replace("\r\n", "\n"),
+  }
+}
+
 fn good_report() -> Text {
   "\n{report.results(assess([99.6, 99.8, 99.7, 99.9], 0.02))}\n"
 }
@@ -306,20 +319,58 @@ test "a refused line stops a piped check, whichever question it answers" with sc
   in_lab(() => expect_stop_at(after + 1, run_command("--readings 4", input)))
 }
 
-test "a refused answer is asked for again, and doesn't count" with scenarios {
+test "at a terminal, any question is asked again after a refused line" with scenarios {
+  input = with_slip(each(0..every_question.split(' ').count()))
   in_lab(() => {
-    result = check_four(
-      " P-17 0 100 70 21.5 101.3 1013 x 50 99,6 -1 99.6 0.02 -0.02 99.8 -0.02 99.7 -0.02  99.9 y y"
+    result = type_plainly(input)
+    expect result.exit_code == 0
+    expect result.stdout == good_report().replace("0 weighings", "1 weighing")
+  })
+}
+
+test "a piped answer that's refused gets its hint" with scenarios {
+  (answers, hint) = each(
+    ("", "Enter a serial number"),
+    ("P-17 0", "Enter a number from 1 to 20000"),
+    ("{setup} w", "There's nothing to withdraw yet."),
+    ("{setup} -1", "Enter a mass from 0 to 100000"),
+    ("{setup} 99.6 0.02", "Enter 0 or a loss"),
+    ("{setup} 99.6 w r2", "Enter one of the codes"),
+    ("{setup} 99.6 0 99.6 0 99.6 0 99.6 ", "Enter y to close the series"),
+    ("{setup} 99.6 0 99.6 0 99.6 0 99.6 y w", "Enter y or n."),
+  )
+  in_lab(() => {
+    result = check_four("{answers} {good_series}")
+    expect_stop_at(answers.split(' ').count(), result)
+    expect result.stderr.contains(hint)
+  })
+}
+
+test "piped lines may leave the menu, and those after the last answer are ignored" with scenarios {
+  in_lab(() => {
+    result = check_four("{setup} 98.5 -0.02 98.5 -0.2 98.5 w  -0.02 98.5 w b2 -0.02 y y extra")
+    expect result.exit_code == 1 and certified() == ["pipette verdict", "P-17 FAIL"]
+    expect result.stdout == "\n{report.results(assess([98.5, 98.5, 98.5, 98.5], 0.02))}\n".replace(
+      "0 weighings",
+      "1 weighing",
     )
+  })
+}
+
+test "at a terminal, a refused answer is asked for again, and doesn't count" with scenarios {
+  typed =
+    " P-17 0 100 70 21.5 101.3 1013 x 50 99,6 -1 99.6 0.02 -0.02 99.8 -0.02 99.7 -0.02  99.9 y y"
+  in_lab(() => {
+    result = type_plainly(lines(typed))
     expect result.exit_code == 0 and result.stdout == good_report()
     expect result.stderr.count("Enter ") - result.stderr.count("Enter w to withdraw") == 9
   })
 }
 
-test "spaces, CR LF and bytes that aren't text do no harm" with scenarios {
+test "spaces and CR LF do no harm" with scenarios {
   in_lab(() => {
     padded = lines("{setup} {good_series}").replace("\n", " \r\n\t")
-    result = run_command("--readings 4", input: concat([[0xff, '\n'], padded]))
+    result = run_command("--readings 4", input: padded)
     expect result.exit_code == 0 and result.stdout == good_report()
   })
 }
@@ -358,7 +409,7 @@ test "w withdraws a weighing after the last reading too" with scenarios {
 
 test "the menu offers only what was weighed, and can be left" with scenarios {
   in_lab(() => {
-    result = check_four("{setup} w 99.6 -0.02 w r2  99.8 -0.02 99.7 -0.02 99.9  n  y y")
+    result = type_plainly(lines("{setup} w 99.6 -0.02 w r2  99.8 -0.02 99.7 -0.02 99.9  n  y y"))
     expect result.stdout == good_report()
     expect result.stderr.contains("There's nothing to withdraw yet.")
     expect result.stderr.contains("  r1   Reading 1: 99.6 mg\n  b1   Blank 1: -0.02 mg\nWithdraw")
@@ -409,7 +460,9 @@ test "a code that's only nearly right withdraws nothing" with scenarios {
   row = good_row(10).join(" ")
   code = each("r", "1", "r0", "r01", "r11", "r100", "b10", "r1:")
   in_lab(() => {
-    result = check_row(10, "{row} n {code} ")
+    expect_stop_at(26, check_row(10, "{row} n {code} "))
+
+    result = type_plainly(lines("{setup} {row} n {code}  y y"), 10)
     expect result.stderr.contains("Enter one of the codes on the left.")
     expect result.exit_code == 0 and result.stdout == check_row(10, row).stdout
   })
@@ -455,7 +508,14 @@ test "any run of weighings and withdrawals ends as a model says" (steps: List<St
 
   kept = row.map(mass => mass else panic("the last step fills the row"))
   in_lab(() => {
-    result = check_row(readings, typed.join(" "))
+    answers = "{setup} {typed.join(" ")} y y"
+    result = if answers.words().list().find("oops") is some(at) {
+      expect_stop_at(at + 1, check_row(readings, typed.join(" ")))
+      type_plainly(lines(answers), readings)
+    } else {
+      check_row(readings, typed.join(" "))
+    }
+
     expected = check_row(readings, kept.join(" "))
     expect result.exit_code == expected.exit_code and result.exit_code <= 1
     expect result.stdout
@@ -573,6 +633,15 @@ test "a save that fails shows the certificate, and can be given up" with scenari
     result = check_four("{setup} {good_series} n")
     expect result.exit_code == 3 and result.stderr.contains(",0.130,0.3,PASS")
     expect certified().is_empty()
+  })
+}
+
+test "a piped answer that's refused after a failed save ends the tries" with scenarios {
+  in_lab(() => {
+    set_disk_fault(:full)
+    result = check_four("{setup} {good_series} oops y")
+    expect_stop_at(15, result)
+    expect result.stderr.count("couldn't be saved") == 1
   })
 }
 
@@ -723,7 +792,8 @@ test "on a terminal, a weighing is withdrawn from a menu" with scenarios {
   request = each("w", "n")
   in_lab(() => {
     process = start_on_terminal()
-    press(process, "996\r-0.02\rw\r", "Withdraw which weighing?")
+    press(process, "996\r-2\r", "Enter 0 or a loss of up to 1 mg")
+    press(process, "-0.02\rw\r", "Withdraw which weighing?")
     press(process, "\u{1b}[A\r", "Reading 1: 996 mg is withdrawn.")
     press(process, "99.6\r99.8\r-0.02\r99.7\r-0.02\r9.9\r", "Close the series?")
     press(process, "\r", "Enter y to close the series")
@@ -860,6 +930,10 @@ test "a dumb terminal gets plain lines" with scenarios {
 
 test "piped answers are used even where there's a terminal" with scenarios {
   in_lab(() => {
+    slip = lines("{setup} oops {good_series}")
+    refused = start_command("--readings 4", piped_input: slip.bytes, has_terminal: true)
+    expect refused.wait_for_exit(5s) == 3 and certified().is_empty()
+
     answers = lines("{setup} {good_series}")
     process = start_command("--readings 4", piped_input: answers.bytes, has_terminal: true)
     expect process.wait_for_exit(5s) == 0

@@ -6,10 +6,25 @@ import ./dialog { Choice }
 import ./report { short }
 import ./series { Closed, ReadingCount, Series, Slot }
 
+// Every answer so far has been accepted, or else `dialog.refuse` has been called.
+pub spec fn has_reported_refusals() -> Bool {
+  dialog.refuse called
+    or (dialog.yes_or_no never returned none
+      and answers.pipette never returned none
+      and answers.nominal never returned none
+      and answers.temperature never returned none
+      and answers.pressure never returned none
+      and answers.humidity never returned none
+      and answers.reading never returned none
+      and answers.blank never returned none)
+}
+
 fn ask_until_valid<T: Owned>(question: Str, hint: Str, parse: fn(Str) -> T?) -> T {
   loop {
+    invariant dialog.has_skipped_no_line()
+
     if parse(dialog.ask(question)) is some(value) { return value }
-    dialog.say(hint)
+    dialog.refuse(hint)
   }
 }
 
@@ -18,6 +33,13 @@ spec fn is_latest_answer(question: Str, answer: Str) -> Bool {
 }
 
 fn ask_setup() -> Setup {
+  claim dialog.refuse called or answers.pipette never returned none
+  claim dialog.refuse called or answers.nominal never returned none
+  claim dialog.refuse called or answers.temperature never returned none
+  claim dialog.refuse called or answers.pressure never returned none
+  claim dialog.refuse called or answers.humidity never returned none
+  claim if succeeds { dialog.has_skipped_no_line() }
+
   // Each field is the answer to its own question, although several have the same type of number.
   claim before answers.pipette(answer) { is_latest_answer("Pipette ID", answer) }
   claim before answers.nominal(answer) { is_latest_answer("Nominal volume (µL)", answer) }
@@ -150,7 +172,7 @@ fn offer_withdrawal(edit series: Series) {
   }
 
   entries = withdrawable(series)
-  if entries.is_empty() { return dialog.say("There's nothing to withdraw yet.") }
+  if entries.is_empty() { return dialog.refuse("There's nothing to withdraw yet.") }
 
   chosen = dialog.choose("Withdraw which weighing?", entries.map(entry => entry.1)) else return
   (slot, choice) = entries[chosen]
@@ -176,11 +198,11 @@ fn weigh(edit series: Series, slot: Slot, max_loss: Loss) {
 
   match slot {
     :reading(at) => {
-      mass = answers.reading(answer) else return dialog.say(reading_hint)
+      mass = answers.reading(answer) else return dialog.refuse(reading_hint)
       series.record_reading(at, mass)
     }
     :blank(at) => {
-      loss = answers.blank(answer, max_loss) else return dialog.say(blank_hint(max_loss))
+      loss = answers.blank(answer, max_loss) else return dialog.refuse(blank_hint(max_loss))
       series.record_blank(at, loss)
     }
   }
@@ -204,6 +226,8 @@ fn weigh_series(required: ReadingCount, max_loss: Loss) -> Closed {
     every loss in result.blanks { loss <= max_loss }
   }
 
+  claim if succeeds { has_reported_refusals() }
+  claim if succeeds { dialog.has_skipped_no_line() }
   claim if succeeds { result.withdrawals == Series.withdraw.calls.size }
   claim if succeeds {
     last dialog.ask(asked) returned answer
@@ -217,7 +241,7 @@ fn weigh_series(required: ReadingCount, max_loss: Loss) -> Closed {
   }
 
   claim never uses Stdin except [dialog.ask, dialog.choose]
-  claim never uses Terminal except [dialog.ask, dialog.choose]
+  claim never uses Terminal except [dialog.ask, dialog.choose, Terminal.is_terminal]
 
   // Each mass in the result was recorded in its slot, and after every withdrawal from that slot.
   claim if succeeds {
@@ -245,6 +269,8 @@ fn weigh_series(required: ReadingCount, max_loss: Loss) -> Closed {
   var series = Series.new(required)
   loop {
     invariant every blank in series.blanks { (blank else 0) <= max_loss }
+    invariant has_reported_refusals()
+    invariant dialog.has_skipped_no_line()
     invariant series.withdrawals == Series.withdraw.calls.size
     invariant every slot: Slot { is_empty_or_recorded(slot, series.mass(slot)) }
     invariant after Series.withdraw(_, slot) returned _ {
@@ -261,12 +287,14 @@ fn weigh_series(required: ReadingCount, max_loss: Loss) -> Closed {
     match closes {
       some(true) => return series.close() else panic("no slot is empty")
       some(false) => offer_withdrawal(edit series)
-      none => dialog.say("Enter y to close the series, or w to withdraw a weighing.")
+      none => dialog.refuse("Enter y to close the series, or w to withdraw a weighing.")
     }
   }
 }
 
 pub fn check_pipette(required: ReadingCount) -> Assessment {
+  claim if succeeds { has_reported_refusals() }
+  claim if succeeds { dialog.has_skipped_no_line() }
   claim if succeeds { result.weighings.readings.size == required }
   claim if succeeds {
     last ask_setup returned entered

@@ -37,6 +37,9 @@ expect_text out 'Mean volume        100517.5338 µL'
 answers 100 9 99.7 -0.02 | expect_exit 3
 test ! -s out
 
+answers 100 12 99.7 -0.02 | expect_exit 3
+expect_text err 'line 25 was refused'
+
 test "$(cut -d, -f16 certificates.csv | paste -sd " ")" = 'verdict PASS FAIL FAIL'
 
 answers 100 10 99.7 -0.02 | expect_exit 3 --certificates missing/lab.csv
