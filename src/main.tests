@@ -543,6 +543,30 @@ test "each confirmed verdict adds a certificate" with scenarios {
   })
 }
 
+// Expects that a check stops before its first question, and names the file and the reason.
+fn expect_refusal(file: Str, reason: Str) {
+  before = scenarios.main_host().edit_disk(disk => copy disk.files)
+  option = if file == "certificates.csv" { "" } else { "--certificates {file}" }
+  result = run_command("--readings 4 {option}", input: lines("{setup} {good_series}"))
+  expect scenarios.main_host().edit_disk(disk => copy disk.files) == before
+  expect result.exit_code == 3 and result.stdout == ""
+  expect not result.stderr.contains("Pipette ID")
+  expect result.stderr.contains(file) and result.stderr.contains(reason)
+}
+
+const wrong_header = "its first line isn't the certificates' header"
+
+test "a certificate isn't added to some other file" with scenarios {
+  in_lab(() => {
+    scenarios.write_file("stock.csv", "item,count\ntips,960\n")
+    expect_refusal("stock.csv", wrong_header)
+  })
+}
+
+test "a wrong folder is noticed before the first question" with scenarios {
+  in_lab(() => expect_refusal("missing/bench-2.csv", "its folder can't be opened"))
+}
+
 // Returns the last certificate's cells as name=value, apart from its time.
 fn last_certificate() -> List<Text> {
   rows = (read_file("certificates.csv") else "").lines().map(line => line.split(',').list())
