@@ -1,4 +1,5 @@
 // These tests run the real main on a simulated machine.
+import file_details
 import io
 import time
 import extra/tui
@@ -560,6 +561,76 @@ test "a certificate isn't added to some other file" with scenarios {
   in_lab(() => {
     scenarios.write_file("stock.csv", "item,count\ntips,960\n")
     expect_refusal("stock.csv", wrong_header)
+  })
+}
+
+const header = "time,pipette,nominal_ul,temperature_c,pressure_hpa,humidity_percent,readings,"
+  + "withdrawn,z_factor,evaporation_mg,mean_ul,systematic_percent,systematic_limit_percent,"
+  + "cv_percent,cv_limit_percent,verdict"
+
+// What may have happened to a file's header.
+type Damage = intact | cut(u8) | changed(at: u8, to: u8) | longer(u8) | utf16 | replaced(List<u8>)
+
+fn Damage.header(self) -> List<u8> {
+  var bytes = copy header.bytes
+  match self {
+    :intact => {}
+    :cut(size) => bytes.truncate(size)
+    :changed(at, to) => bytes[Int(at) % bytes.size] = to
+    :longer(byte) => bytes.push(byte)
+    :utf16 => bytes = concat([[0xff, 0xfe], header.bytes.flat_map(byte => [byte, 0])])
+    :replaced(other) => bytes = other
+  }
+
+  bytes
+}
+
+test "a file takes a certificate just if it's empty or its first line is the header" (
+  damage: Damage,
+  has_mark: Bool,
+  rest: List<u8>,
+) with scenarios {
+  mark = if has_mark { "\u{feff}" } else { "" }
+  ending = each([], concat(["\n", rest]), concat(["\r\n", rest]), concat(["\r", rest]))
+  before = concat([mark, damage.header(), ending])
+  first_line = before.utf8_lossy().lines().first() else ""
+  in_lab(() => {
+    scenarios.write_file("certificates.csv", before)
+    if not before.is_empty() and first_line.trim_prefix("\u{feff}") != header {
+      return expect_refusal("certificates.csv", wrong_header)
+    }
+
+    expect check_four("{setup} {good_series}").exit_code == 0
+    after = scenarios.read_file_bytes("certificates.csv") else panic("it was just saved")
+    expect after.starts_with(before)
+    rows = after.utf8_lossy().lines()
+    expect rows[0].trim_prefix("\u{feff}") == header
+    expect rows[rows.size - 1].split(',').count() == 16 and after.ends_with(",PASS\n")
+  })
+}
+
+test "a name that can't be a file of certificates is refused" with scenarios {
+  (file, reason) = each(
+    ("lab", "it's a folder"),
+    ("lab/", "it's a folder"),
+    ("missing/", "it's a folder"),
+    ("lab/missing/a.csv", "its folder can't be opened"),
+    ("lab/notes.txt/a.csv", "its folder can't be opened"),
+    ("share.csv", "its folder can't be opened"),
+    ("lab/private.csv", "denied"),
+    ("lab/private-empty.csv", "denied"),
+  )
+  in_lab(() => {
+    scenarios.write_file("lab/notes.txt", "")
+    scenarios.write_file("lab/private.csv", "{header}\n")
+    scenarios.write_file("lab/private-empty.csv", "")
+    scenarios.main_host().run_function(() => {
+      file_details.chmod("lab/private.csv", 0o200)
+      file_details.chmod("lab/private-empty.csv", 0o200)
+      file_details.make_symlink("unmounted/a.csv", "share.csv")
+    })
+
+    expect_refusal(file, reason)
   })
 }
 
