@@ -11,11 +11,7 @@
    Where the balance's noise is as large as the loss, that makes the correction too large.
 4. **Is one temperature enough?** SPEC.md asks only for the water's, so the air is taken to be at
    the same temperature, and the pipette's own thermal expansion isn't corrected for.
-5. **Should the file be checked before a certificate is added?** It isn't, so the line is added to
-   any file that `--certificates` names, even one whose header is cut short or has other columns.
-   In a file that was saved again as UTF-16, the new line is unreadable, though it's reported as
-   saved. And a wrong folder is only noticed after the whole series.
-6. **Is 0.0001 µL fine enough?** Rounding the evaporation and the volumes moves the errors of a 1 µL
+5. **Is 0.0001 µL fine enough?** Rounding the evaporation and the volumes moves the errors of a 1 µL
    pipette by up to about 0.01 of a percentage point, which can decide a verdict that close to its
    limit.
 
@@ -29,6 +25,7 @@
 6. Saving a certificate never harms the ones that are already in the file.
 7. No blank over its limit enters a result, so a pipette that delivers nothing always fails.
 8. A piped check that had an answer refused saves no certificate.
+9. A file that's refused is left exactly as it was, and I hear of it before I weigh anything.
 
 ## Other rules
 - An answer that's out of range, or has too many decimal places, is refused. It's never rounded, and
@@ -53,5 +50,8 @@
 - A certificate's time is when the verdict was confirmed, in UTC.
 - If a save fails, or the file stays locked for ten seconds, the line is shown and the technician
   can try again.
-- A crash during a save can leave part of a line, which in a new file may be the header. That part
-  isn't repaired. Only a line whose 16th column is PASS or FAIL is a certificate.
+- The file is checked once, at the start, and not for whether it can be written. If its name is a
+  link, its folder is the one that the link leads to. A name that ends in `/` counts as a folder.
+- A crash during a save can leave part of a line, which isn't repaired. In a new file that may be
+  the header, and the file is then refused until it's emptied or removed.
+- Only a line whose 16th column is PASS or FAIL is a certificate.

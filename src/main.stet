@@ -13,9 +13,13 @@ import ./report
 import ./series { ReadingCount }
 import ./session
 
-// No file is touched unless the technician has confirmed a verdict.
+// No file is changed unless the technician has confirmed a verdict.
 claim before certificate.save(_, _) { last confirm_verdict returned true }
-claim never uses files except [certificate.save]
+claim never uses files except [certificate.check_file, certificate.save]
+
+// Nothing is asked until the file has passed its check, and no other file is saved to.
+claim before dialog.ask(_) { certificate.check_file returned _ }
+claim before certificate.save(file, _) { certificate.check_file(file) returned _ }
 
 // What's saved is the certificate of the assessment that they confirmed, and it's saved only once.
 claim before certificate.save(_, saved) {
@@ -98,6 +102,8 @@ fn run(options: Options) -> Verdict {
   }
 
   file: Path = options.certificates?.path() else "certificates.csv"
+  certificate.check_file(file)
+
   assessment = session.check_pipette(options.readings)
   show_report(assessment)
   if not confirm_verdict(assessment) { fail Declined {} }
@@ -123,6 +129,8 @@ fn main() -> u8 {
         3,
         "pipette-check: line {refused.line_number} was refused, so no certificate was saved",
       )
+      certificate.Unusable(problem) =>
+        io.report(3, "pipette-check: no certificate was saved: {problem}")
       io.Error(error) => io.report(3, "pipette-check: no certificate was saved: {error}")
       system.FsError(error) => io.report(3, "pipette-check: the terminal failed: {error}")
     }

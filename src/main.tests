@@ -634,6 +634,31 @@ test "a name that can't be a file of certificates is refused" with scenarios {
   })
 }
 
+test "a spreadsheet's file is added to" with scenarios {
+  before = "\u{feff}{header}\r\n"
+    + "2027-01-05T09:30:00Z,P-17,100,21.5,1013,50,4,0,1.003169,0.0200,100.0862,0.087,0.8,0.130,0.3,"
+    + "PASS\r\n"
+  in_lab(() => {
+    scenarios.write_file("certificates.csv", before)
+    expect check_four("{setup} {low_series}").exit_code == 1
+    expect certified() == ["pipette verdict", "P-17 PASS", "P-17 FAIL"]
+  })
+}
+
+test "a missing file is made only by a save, and a link leads to it" with scenarios {
+  file = each("lab/new.csv", "link.csv")
+  command = "--readings 4 --certificates {file}"
+  in_lab(() => {
+    scenarios.write_file("lab/notes.txt", "")
+    scenarios.main_host().run_function(() => file_details.make_symlink("lab/new.csv", "link.csv"))
+    expect run_command(command, input: lines(setup)).stderr.contains("Reading 1 of 4")
+    expect read_file("lab/new.csv") is none
+
+    expect run_command(command, input: lines("{setup} {good_series}")).exit_code == 0
+    expect certified("lab/new.csv") == ["pipette verdict", "P-17 PASS"]
+  })
+}
+
 test "a wrong folder is noticed before the first question" with scenarios {
   in_lab(() => expect_refusal("missing/bench-2.csv", "its folder can't be opened"))
 }
@@ -846,13 +871,19 @@ test "a crash or a failing disk harms no other certificate" with scenarios {
 }
 
 // The ID ends as a verdict does, and a cut can fall inside one of its characters.
-test "a line that's cut anywhere has no verdict, and the next is saved whole" with scenarios {
+test "a cut header is refused, and a cut line has no verdict and doesn't spoil the next"
+    with scenarios {
   in_lab(() => {
     expect check_four("Größe-BYPASS 100 21.5 1013 50 {low_series}").exit_code == 1
     whole = scenarios.read_file_bytes("certificates.csv") else panic("it was just saved")
 
     for size in 1..whole.size - 1 {
       scenarios.write_file("certificates.csv", whole[..size])
+      if size < header.size {
+        expect_refusal("certificates.csv", wrong_header)
+        continue
+      }
+
       expect check_four("{setup} {good_series}").exit_code == 0
 
       after = scenarios.read_file_bytes("certificates.csv") else panic("it was just saved")

@@ -44,6 +44,25 @@ test "$(cut -d, -f16 certificates.csv | paste -sd " ")" = 'verdict PASS FAIL FAI
 
 answers 100 10 99.7 -0.02 | expect_exit 3 --certificates missing/lab.csv
 expect_text err 'no such file or folder'
+test ! -s out
+
+ln -s missing/lab.csv link.csv
+answers 100 10 99.7 -0.02 | expect_exit 3 --certificates link.csv
+expect_text err "its folder can't be opened"
+
+# A device or a named pipe isn't read, so neither is refused or holds up the first question.
+mkfifo pipe.csv
+for file in /dev/zero pipe.csv; do
+  expect_exit 3 --certificates "$file" < /dev/null
+  expect_text err 'Pipette ID'
+done
+answers 100 10 99.7 -0.02 | expect_exit 0 --certificates /dev/null
+
+# Only the start of a file is read, however long its first line is.
+truncate -s 10G huge.csv
+expect_exit 3 --certificates huge.csv < /dev/null
+expect_text err "isn't the certificates' header"
+rm huge.csv
 
 # Twenty checks that finish together each get a whole line, under one header.
 for _ in $(seq 20); do
