@@ -1,20 +1,5 @@
 # Notes
 
-## Open questions for the owner
-1. **Which limits apply?** SPEC.md gives none. The program uses those of ISO 8655-2:2022 for a
-   single-channel air-displacement pipette at its nominal volume. They were written down without
-   the standard at hand, so check them against the lab's copy before issuing certificates.
-2. **How many blanks?** The program asks for one between every two readings, and adds their mean
-   loss to every reading.
-3. **May a blank gain mass?** The program refuses one that does, since a forgotten minus sign would
-   turn the correction around. After a real gain, the technician has to weigh that blank again.
-   Where the balance's noise is as large as the loss, that makes the correction too large.
-4. **Is one temperature enough?** SPEC.md asks only for the water's, so the air is taken to be at
-   the same temperature, and the pipette's own thermal expansion isn't corrected for.
-5. **Is 0.0001 µL fine enough?** Rounding the evaporation and the volumes moves the errors of a 1 µL
-   pipette by up to about 0.01 of a percentage point, which can decide a verdict that close to its
-   limit.
-
 ## Rules that must always hold
 1. A pipette passes only when both its systematic and its random error are within their limits,
    and then it always passes.
@@ -35,8 +20,8 @@
   each with up to 2 decimal places. A mass is at most 100 g, with up to 4 decimal places in mg.
 - A reading of 0 is valid, so that a pipette that delivers nothing gets a verdict. No reading or
   blank is dropped as an outlier.
-- Volumes are rounded to 0.0001 µL before the errors are worked out. The errors are shown rounded
-  away from zero, so one that looks within its limit is. An error exactly at its limit passes.
+- The errors are shown rounded away from zero, so one that looks within its limit is. An error
+  exactly at its limit passes.
 - Volumes that are all 0 have a random error of 0.
 - No result is shown until the series is closed, and nothing can be withdrawn after that.
 - The report and the certificate count the withdrawals, of readings and blanks together.
