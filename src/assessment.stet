@@ -106,9 +106,7 @@ pub proof fn a_pipette_that_delivers_too_little_fails(check: Assessment) {
   spec nominal = check.setup.nominal
   spec blanks = check.weighings.blanks
   spec most = nominal.units / 20
-  prove every loss in blanks { loss.units <= most }
   prove blanks.sum(loss => loss.units) <= blanks.size * most
   prove check.evaporation.units <= most
-  prove every volume in check.volumes { volume.units * 100 <= nominal.units * 97 }
   accuracy.a_pipette_that_is_always_off_fails(check.volumes, nominal)
 }

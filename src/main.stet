@@ -81,6 +81,7 @@ fn save_with_retries(file: Path, line: Str) {
   claim if succeeds { certificate.save returned _ }
 
   loop {
+    // The answer to "Try again?" can be refused too, and then a piped check makes no further try.
     invariant dialog.has_skipped_no_line()
     invariant session.has_reported_refusals()
 
