@@ -2,8 +2,8 @@
 
 ## Rules that must always hold
 1. A pipette passes only when both its systematic and its random error are within their limits,
-   and then it always passes.
-2. No verdict is given before the required number of valid readings.
+   at every test volume if it's variable, and then it always passes.
+2. No verdict is given before the required number of valid readings, at every test volume.
 3. A withdrawn reading never enters any result.
 4. Raising the evaporation correction, or any blank's loss, never lowers a computed volume.
 5. A certificate is saved only for a verdict that I confirmed, and it says what I was shown.
@@ -11,6 +11,8 @@
 7. No blank over its limit enters a result, so a pipette that delivers nothing always fails.
 8. A piped check that had an answer refused saves no certificate.
 9. A file that's refused is left exactly as it was, and I hear of it before I weigh anything.
+10. A weighing counts only for the volume that it was entered for.
+11. No saved line says PASS for a pipette that failed, even if the save is cut short.
 
 ## Other rules
 - An answer that's out of range, or has too many decimal places, is refused. It's never rounded, and
@@ -18,14 +20,18 @@
 - A `w` with nothing to withdraw is a refused answer, and so is a line that isn't UTF-8.
 - The water is from 0 to 40 °C, the pressure from 600 to 1100 hPa and the humidity from 0 to 100%,
   each with up to 2 decimal places. A mass is at most 100 g, with up to 4 decimal places in mg.
+- Test volumes are compared as numbers, so `50` and `50.0` are the same one. Several spaces may
+  separate them, but a tab or a comma may not.
+- In a variable check, the question for a reading names its test volume, and the one for a blank
+  doesn't. The instructions for weighing are given once.
 - A reading of 0 is valid, so that a pipette that delivers nothing gets a verdict. No reading or
   blank is dropped as an outlier.
 - The errors are shown rounded away from zero, so one that looks within its limit is. An error
   exactly at its limit passes.
 - Volumes that are all 0 have a random error of 0.
-- No result is shown until the series is closed, and nothing can be withdrawn after that.
-- The report and the certificate count the withdrawals, of readings and blanks together.
-- The conditions can't be changed once they're entered.
+- No result is shown until the last series is closed, and nothing can be withdrawn from a closed one.
+- The report and the certificate count each series' withdrawals, of readings and blanks together.
+- The test volumes and the conditions can't be changed once they're entered.
 - A yes-or-no question has no default. At the one about closing the series, `n` is the same as `w`.
 - On a terminal, the masses are listed above the menu. Typing searches only the weighings' names,
   as in `reading 3` or `r3`, and Enter withdraws the closest match, which is at the cursor.
@@ -33,10 +39,12 @@
 - A pipette's ID can't be empty, contain `,`, `;`, `"` or a control character, or start with `=`,
   `+`, `-` or `@`.
 - A certificate's time is when the verdict was confirmed, in UTC.
-- If a save fails, or the file stays locked for ten seconds, the line is shown and the technician
-  can try again.
+- If a save fails, or the file stays locked for ten seconds, all of the certificate's lines are
+  shown and the technician can try again.
 - The file is checked once, at the start, and not for whether it can be written. If its name is a
   link, its folder is the one that the link leads to. A name that ends in `/` counts as a folder.
 - A crash during a save can leave part of a line, which isn't repaired. In a new file that may be
   the header, and the file is then refused until it's emptied or removed.
-- Only a line whose 16th column is PASS or FAIL is a certificate.
+- Only a line whose 16th column is PASS or FAIL is a certificate. For a variable check that's the
+  20th column, and the certificate is whole only if it has a line for each `test` up to `tests`.
+  A crash can leave just the first few, each with the whole pipette's verdict.
