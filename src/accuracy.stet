@@ -10,6 +10,18 @@ const whole = 100_000
 // The table of limits covers these volumes.
 pub type Nominal = Microliters where 1 <= it <= 20_000
 
+pub type TestVolume = Microliters where 0.1 <= it <= 20_000
+
+// A pipette is tested at volumes from a tenth of its nominal volume to all of it.
+pub fn is_in_range(volume: TestVolume, nominal: Nominal) -> Bool {
+  nominal <= volume * 10 and volume <= nominal
+}
+
+// The volume that a pipette is set to deliver, and the pipette's nominal volume.
+pub data Target { volume: TestVolume, nominal: Nominal } where is_in_range(volume, nominal)
+
+pub fn Target.full(nominal: Nominal) -> Target { Target { volume: nominal, nominal } }
+
 pub type Volumes = List<Volume> where 2 <= it.size <= 100
 
 pub data Limits { systematic: Percent, random: Percent }
@@ -31,6 +43,26 @@ pub fn limits_for(nominal: Nominal) -> Limits {
   Limits { systematic: 0.6, random: 0.3 }
 }
 
+// limit × nominal / test volume, rounded down to 0.001%.
+pub spec fn is_scaled_limit(scaled: Percent, limit: Percent, target: Target) -> Bool {
+  scaled.units * target.volume.units
+    <= limit.units * target.nominal.units
+    < (scaled.units + 1) * target.volume.units
+}
+
+pub fn limits_at(target: Target) -> Limits {
+  claim is_scaled_limit(result.systematic, limits_for(target.nominal).systematic, target)
+  claim is_scaled_limit(result.random, limits_for(target.nominal).random, target)
+  claim if target.volume == target.nominal { result == limits_for(target.nominal) }
+
+  limits = limits_for(target.nominal)
+  Limits { systematic: scale(limits.systematic, target), random: scale(limits.random, target) }
+}
+
+fn scale(limit: Percent, target: Target) -> Percent {
+  Percent.units(limit.units * target.nominal.units / target.volume.units)
+}
+
 spec fn total(volumes: [Volume]) -> Int { volumes.sum(volume => volume.units) }
 
 // The sum of the squared deviations from the mean, times n² so that it's a whole number.
@@ -40,9 +72,9 @@ spec fn scatter(volumes: [Volume]) -> Int {
 
 spec fn square(n: Int) -> Int { n * n }
 
-// |mean - nominal| / nominal <= limit, with the divisions multiplied out.
-pub spec fn is_true_within(volumes: [Volume], nominal: Nominal, limit: Percent) -> Bool {
-  expected = volumes.size * nominal.units
+// |mean - test volume| / test volume <= limit, with the divisions multiplied out.
+pub spec fn is_true_within(volumes: [Volume], test_volume: TestVolume, limit: Percent) -> Bool {
+  expected = volumes.size * test_volume.units
   -limit.units * expected <= (total(volumes) - expected) * 100_000 <= limit.units * expected
 }
 
@@ -57,9 +89,13 @@ pub spec fn is_mean(mean: Microliters, volumes: [Volume]) -> Bool {
   -volumes.size < (mean.units * volumes.size - total(volumes)) * 2 <= volumes.size
 }
 
-// (mean - nominal) / nominal, with its sign, rounded away from zero to 0.001%.
-pub spec fn is_systematic_error(error: Percent, volumes: [Volume], nominal: Nominal) -> Bool {
-  expected = volumes.size * nominal.units
+// (mean - test volume) / test volume, with its sign, rounded away from zero to 0.001%.
+pub spec fn is_systematic_error(
+  error: Percent,
+  volumes: [Volume],
+  test_volume: TestVolume,
+) -> Bool {
+  expected = volumes.size * test_volume.units
   excess = (total(volumes) - expected) * 100_000
   if excess >= 0 {
     (error.units - 1) * expected < excess <= error.units * expected
@@ -75,16 +111,15 @@ pub spec fn is_random_error(error: Percent, volumes: [Volume]) -> Bool {
     and (error == 0 or not is_precise_within(volumes, Percent.units(error.units - 1)))
 }
 
-// Returns how far the mean is from the nominal volume. It's negative if the pipette gives too
-// little.
-fn systematic_error(volumes: Volumes, nominal: Nominal) -> Percent {
+// Returns how far the mean is from the test volume. It's negative if the pipette gives too little.
+fn systematic_error(volumes: Volumes, test_volume: TestVolume) -> Percent {
   claim every limit: Percent {
-    (result.abs() <= limit) == is_true_within(volumes, nominal, limit)
+    (result.abs() <= limit) == is_true_within(volumes, test_volume, limit)
   }
 
-  claim is_systematic_error(result, volumes, nominal)
+  claim is_systematic_error(result, volumes, test_volume)
 
-  expected = volumes.size * nominal.units
+  expected = volumes.size * test_volume.units
   excess = volumes.sum(volume => volume.units) - expected
   Percent.units(excess.mul_div(whole, expected, :up) else panic("the volumes are bounded"))
 }
@@ -137,26 +172,26 @@ fn ceiling_root(numerator: i128, denominator: i128) -> Int {
   Int((numerator - 1) / denominator).isqrt() + 1
 }
 
-pub fn Accuracy.of(volumes: Volumes, nominal: Nominal) -> Accuracy {
-  claim result.limits == limits_for(nominal)
+pub fn Accuracy.of(volumes: Volumes, target: Target) -> Accuracy {
+  claim result.limits == limits_at(target)
   claim is_mean(result.mean, volumes)
-  claim is_systematic_error(result.systematic, volumes, nominal)
+  claim is_systematic_error(result.systematic, volumes, target.volume)
   claim is_random_error(result.random, volumes)
 
-  // A pipette passes just when both of its unrounded errors are within the limits for its volume.
-  claim (result.verdict() == :pass) == meets_limits(volumes, nominal)
+  // The volumes pass just when both of their unrounded errors are within the target's limits.
+  claim (result.verdict() == :pass) == meets_limits(volumes, target)
 
   Accuracy {
     mean: Microliters.units(volumes.sum(volume => volume.units)).div(volumes.size, :half_up),
-    systematic: systematic_error(volumes, nominal),
+    systematic: systematic_error(volumes, target.volume),
     random: random_error(volumes),
-    limits: limits_for(nominal),
+    limits: limits_at(target),
   }
 }
 
-pub spec fn meets_limits(volumes: [Volume], nominal: Nominal) -> Bool {
-  is_true_within(volumes, nominal, limits_for(nominal).systematic)
-    and is_precise_within(volumes, limits_for(nominal).random)
+pub spec fn meets_limits(volumes: [Volume], target: Target) -> Bool {
+  is_true_within(volumes, target.volume, limits_at(target).systematic)
+    and is_precise_within(volumes, limits_at(target).random)
 }
 
 pub fn Accuracy.is_systematic_ok(self) -> Bool { @systematic.abs() <= @limits.systematic }
@@ -172,16 +207,27 @@ pub proof fn a_pipette_that_is_always_off_fails(volumes: Volumes, nominal: Nomin
   require (every volume in volumes { volume.units * 100 <= nominal.units * 97 })
     or (every volume in volumes { volume.units * 100 >= nominal.units * 103 })
 
-  claim not meets_limits(volumes, nominal)
+  claim not meets_limits(volumes, Target.full(nominal))
 
   prove total(volumes) * 100 <= volumes.size * nominal.units * 97
     or total(volumes) * 100 >= volumes.size * nominal.units * 103
 }
 
-pub proof fn a_perfect_pipette_passes(volumes: Volumes, nominal: Nominal) {
-  require every volume in volumes { volume == nominal }
+// However far the limits are scaled, they may not let it be 30% off.
+pub proof fn a_pipette_that_is_far_off_fails(volumes: Volumes, target: Target) {
+  require (every volume in volumes { volume.units * 100 <= target.volume.units * 70 })
+    or (every volume in volumes { volume.units * 100 >= target.volume.units * 130 })
 
-  claim meets_limits(volumes, nominal)
+  claim not meets_limits(volumes, target)
 
-  prove total(volumes) == volumes.size * nominal.units
+  prove total(volumes) * 100 <= volumes.size * target.volume.units * 70
+    or total(volumes) * 100 >= volumes.size * target.volume.units * 130
+}
+
+pub proof fn a_perfect_pipette_passes(volumes: Volumes, target: Target) {
+  require every volume in volumes { volume == target.volume }
+
+  claim meets_limits(volumes, target)
+
+  prove total(volumes) == volumes.size * target.volume.units
 }

@@ -1,5 +1,5 @@
 // Puts the parts together: from a closed series to its volumes, errors and verdict.
-import ./accuracy { Accuracy, Nominal, Verdict, Volumes }
+import ./accuracy { Accuracy, Nominal, Target, Verdict, Volumes }
 import ./conversion { Conditions, Loss, Milligrams, ZFactor }
 import ./series { Closed }
 
@@ -54,7 +54,8 @@ pub type Assessment {
   claim accuracy.is_systematic_error(@accuracy.systematic, @volumes, @setup.nominal)
   claim accuracy.is_random_error(@accuracy.random, @volumes)
   claim @accuracy.limits == accuracy.limits_for(@setup.nominal)
-  claim (@accuracy.verdict() == :pass) == accuracy.meets_limits(@volumes, @setup.nominal)
+  claim (@accuracy.verdict() == :pass)
+    == accuracy.meets_limits(@volumes, Target.full(@setup.nominal))
 
 pub fn Assessment.of(setup: Setup, weighings: Closed) -> Assessment {
   proved require every loss in weighings.blanks { is_allowed_loss(loss, setup.nominal) }
@@ -64,12 +65,12 @@ pub fn Assessment.of(setup: Setup, weighings: Closed) -> Assessment {
   z = setup.conditions.z_factor()
   evaporation = conversion.mean_loss(weighings.blanks)
   volumes: Volumes = weighings.readings.map(reading => conversion.volume(reading, evaporation, z))
-  accuracy = Accuracy.of(volumes, setup.nominal)
+  accuracy = Accuracy.of(volumes, Target.full(setup.nominal))
   Assessment { setup, weighings, z, evaporation, volumes, accuracy }
 }
 
 pub fn Assessment.verdict(self) -> Verdict {
-  claim (result == :pass) == accuracy.meets_limits(@volumes, @setup.nominal)
+  claim (result == :pass) == accuracy.meets_limits(@volumes, Target.full(@setup.nominal))
 
   @accuracy.verdict()
 }
