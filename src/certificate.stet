@@ -4,7 +4,7 @@ import io
 import system { FsError }
 import time
 import unix { FileInfo }
-import ./assessment { Assessment }
+import ./assessment { Check }
 import ./report { short }
 
 // The verdict has to stay last, so that a line that a crash cut short has none.
@@ -14,8 +14,9 @@ const header = "time,pipette,nominal_ul,temperature_c,pressure_hpa,humidity_perc
 
 const byte_order_mark = "\u{feff}"
 
-pub fn line(assessment: Assessment, now: Moment) -> Text {
-  setup = assessment.setup
+pub fn line(check: Check, now: Moment) -> Text {
+  setup = check.setup
+  assessment = check.assessments[0]
   accuracy = assessment.accuracy
   cells: List<Text> = [
     time.Timestamp.of(now).format_fixed(0),
@@ -33,7 +34,7 @@ pub fn line(assessment: Assessment, now: Moment) -> Text {
     short(accuracy.limits.systematic),
     "{accuracy.random}",
     short(accuracy.limits.random),
-    assessment.verdict().word,
+    check.verdict().word,
   ]
 
   cells.join(",") + "\n"

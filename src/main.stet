@@ -6,7 +6,7 @@ import io
 import screen_io { Interrupted }
 import system
 import ./accuracy { Verdict }
-import ./assessment { Assessment }
+import ./assessment { Check }
 import ./certificate
 import ./dialog
 import ./report
@@ -21,7 +21,7 @@ claim never uses files except [certificate.check_file, certificate.save]
 claim before dialog.ask(_) { certificate.check_file returned _ }
 claim before certificate.save(file, _) { certificate.check_file(file) returned _ }
 
-// What's saved is the certificate of the assessment that they confirmed, and it's saved only once.
+// What's saved is the certificate of the check that they confirmed, and it's saved only once.
 claim before certificate.save(_, saved) {
   last confirm_verdict(confirmed) returned true
     and last certificate.line(certified, _) returned line
@@ -35,17 +35,15 @@ claim before certificate.save(_, _) { certificate.save never returned _ }
 claim before certificate.save(_, _) { session.has_reported_refusals() }
 claim before certificate.save(_, _) { dialog.has_skipped_no_line() }
 
-// They're only asked once that assessment's report has been printed.
-claim before confirm_verdict(assessment) {
-  last show_report(shown) returned _ and shown == assessment
-}
+// They're only asked once that check's report has been printed.
+claim before confirm_verdict(check) { last show_report(shown) returned _ and shown == check }
 
 // A report is only printed for a check with as many readings as the command line requires.
-claim before show_report(assessment) {
+claim before show_report(check) {
   last session.check_pipette returned checked
-    and checked == assessment
+    and checked == check
     and any cli.read<Options>(_, _, _, _, _) returned options {
-      assessment.volumes.size == options.readings
+      every assessment in check.assessments { assessment.volumes.size == options.readings }
     }
 }
 
@@ -64,16 +62,16 @@ Options is cli.Cli {
 // The technician chose not to save the certificate.
 data Declined {}
 
-fn show_report(assessment: Assessment) {
-  claim if succeeds { io.printed() == "\n{report.results(assessment)}\n".bytes }
+fn show_report(check: Check) {
+  claim if succeeds { io.printed() == "\n{report.results(check)}\n".bytes }
 
-  io.write_stdout("\n{report.results(assessment)}\n")
+  io.write_stdout("\n{report.results(check)}\n")
 }
 
-fn confirm_verdict(assessment: Assessment) -> Bool {
+fn confirm_verdict(check: Check) -> Bool {
   claim if succeeds { last dialog.confirm returned answer and result == answer }
 
-  dialog.confirm("Confirm the verdict {assessment.verdict().word}, and save its certificate?")
+  dialog.confirm("Confirm the verdict {check.verdict().word}, and save its certificate?")
 }
 
 // A full disk or a locked file shouldn't cost the technician a whole series, so they can try again.
@@ -105,12 +103,12 @@ fn run(options: Options) -> Verdict {
   file: Path = options.certificates?.path() else "certificates.csv"
   certificate.check_file(file)
 
-  assessment = session.check_pipette(options.readings)
-  show_report(assessment)
-  if not confirm_verdict(assessment) { fail Declined {} }
+  check = session.check_pipette(options.readings)
+  show_report(check)
+  if not confirm_verdict(check) { fail Declined {} }
 
-  save_with_retries(file, certificate.line(assessment, Clock.now()))
-  assessment.verdict()
+  save_with_retries(file, certificate.line(check, Clock.now()))
+  check.verdict()
 }
 
 fn main() -> u8 {

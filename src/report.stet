@@ -1,7 +1,7 @@
 // The results, as the technician sees them.
 import unicode
-import ./accuracy { Percent }
-import ./assessment { Assessment, Setup }
+import ./accuracy { Percent, Verdict }
+import ./assessment { Assessment, Check, Setup }
 
 // Prints a decimal as it would be typed, such as 21.5 for 21.50.
 pub fn short<D: Decimal>(number: D) -> Text { number.text().without_trailing_zeros() }
@@ -32,7 +32,7 @@ fn volume_table(assessment: Assessment) -> Text {
   unicode.format_table(rows, [:right, :right, :right, :right])
 }
 
-fn summary(assessment: Assessment) -> Text {
+fn summary(assessment: Assessment, verdict: Verdict) -> Text {
   accuracy = assessment.accuracy
   rows: List<List<Text>> = [
     ["Z factor", "{assessment.z} µL/mg"],
@@ -49,12 +49,13 @@ fn summary(assessment: Assessment) -> Text {
       "{accuracy.random}%, {standing(accuracy.is_random_ok())} "
         + "the limit of {short(accuracy.limits.random)}%",
     ],
-    ["Verdict", assessment.verdict().word],
+    ["Verdict", verdict.word],
   ]
 
   unicode.format_table(rows, [])
 }
 
-pub fn results(assessment: Assessment) -> Text {
-  "{heading(assessment.setup)}\n\n{volume_table(assessment)}\n{summary(assessment)}"
+pub fn results(check: Check) -> Text {
+  assessment = check.assessments[0]
+  "{heading(check.setup)}\n\n{volume_table(assessment)}\n{summary(assessment, check.verdict())}"
 }

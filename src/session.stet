@@ -1,6 +1,6 @@
 // Leads the technician through one check.
 import ./answers
-import ./assessment { Assessment, Setup }
+import ./assessment { Assessment, Check, Setup }
 import ./conversion { Conditions, Loss, Milligrams }
 import ./dialog { Choice }
 import ./report { short }
@@ -85,7 +85,8 @@ fn ask_setup() -> Setup {
     answers.humidity,
   )
 
-  Setup { pipette, nominal, conditions: Conditions { temperature, pressure, humidity } }
+  conditions = Conditions { temperature, pressure, humidity }
+  Setup { pipette, nominal, test_volumes: [nominal], conditions }
 }
 
 const instructions = """
@@ -265,7 +266,6 @@ fn weigh_series(required: ReadingCount, max_loss: Loss) -> Closed {
       and answers.blank(answer, max_loss) == loss
   }
 
-  dialog.say(instructions)
   var series = Series.new(required)
   loop {
     invariant every blank in series.blanks { (blank else 0) <= max_loss }
@@ -292,22 +292,42 @@ fn weigh_series(required: ReadingCount, max_loss: Loss) -> Closed {
   }
 }
 
-pub fn check_pipette(required: ReadingCount) -> Assessment {
-  claim if succeeds { has_reported_refusals() }
-  claim if succeeds { dialog.has_skipped_no_line() }
-  claim if succeeds { result.weighings.readings.size == required }
+fn assess_volume(setup: Setup, at: Size, required: ReadingCount) -> Assessment {
+  proved require at < setup.test_volumes.size
+
   claim if succeeds {
-    last ask_setup returned entered
-      and result.setup == entered
-      and last weigh_series returned weighings
-      and result.weighings == weighings
+    result.target == setup.target(at) and result.conditions == setup.conditions
   }
 
-  // Blanks are held to this pipette's own limit, and to no tighter one.
-  claim before weigh_series(_, max_loss) {
-    last ask_setup returned entered and max_loss == assessment.max_loss(entered.nominal)
+  claim if succeeds {
+    last weigh_series returned weighings and result.weighings == weighings
+  }
+
+  // Blanks are held to this test volume's own limit, and to no tighter one.
+  claim before weigh_series(_, max_loss) { max_loss == assessment.max_loss(setup.test_volumes[at]) }
+
+  target = setup.target(at)
+  weighings = weigh_series(required, assessment.max_loss(target.volume))
+  Assessment.of(target, setup.conditions, weighings)
+}
+
+pub fn check_pipette(required: ReadingCount) -> Check {
+  claim if succeeds { has_reported_refusals() }
+  claim if succeeds { dialog.has_skipped_no_line() }
+  claim if succeeds {
+    every done in result.assessments { done.weighings.readings.size == required }
+  }
+
+  claim if succeeds { last ask_setup returned entered and result.setup == entered }
+  claim if succeeds {
+    every at in 0..result.assessments.size {
+      any assess_volume(_, i, _) returned done { i == at and done == result.assessments[at] }
+    }
   }
 
   setup = ask_setup()
-  Assessment.of(setup, weigh_series(required, assessment.max_loss(setup.nominal)))
+  dialog.say(instructions)
+  var assessments = List<Assessment>()
+  for at in 0..setup.test_volumes.size { assessments.push(assess_volume(setup, at, required)) }
+  Check.of(setup, assessments)
 }
