@@ -32,6 +32,13 @@ pub data Setup {
   conditions: Conditions,
 } where are_test_volumes(test_volumes, nominal)
 
+// A fixed check has just the nominal volume, and a variable one has several.
+pub type Kind = fixed | variable
+
+pub fn Setup.kind(self) -> Kind {
+  if @test_volumes.size == 1 { :fixed } else { :variable }
+}
+
 pub fn Setup.target(self, at: Size) -> Target {
   require at < @test_volumes.size
 

@@ -1,6 +1,6 @@
 // The results, as the technician sees them.
 import unicode
-import ./accuracy { Percent, Verdict }
+import ./accuracy { Percent }
 import ./assessment { Assessment, Check, Setup }
 
 // Prints a decimal as it would be typed, such as 21.5 for 21.50.
@@ -32,9 +32,9 @@ fn volume_table(assessment: Assessment) -> Text {
   unicode.format_table(rows, [:right, :right, :right, :right])
 }
 
-fn summary(assessment: Assessment, verdict: Verdict) -> Text {
+fn figures(assessment: Assessment) -> List<List<Text>> {
   accuracy = assessment.accuracy
-  rows: List<List<Text>> = [
+  [
     ["Z factor", "{assessment.z} µL/mg"],
     ["Evaporation", "{assessment.evaporation} mg per reading"],
     ["Withdrawn", assessment.weighings.withdrawals.with_noun("weighing", "weighings")],
@@ -49,13 +49,48 @@ fn summary(assessment: Assessment, verdict: Verdict) -> Text {
       "{accuracy.random}%, {standing(accuracy.is_random_ok())} "
         + "the limit of {short(accuracy.limits.random)}%",
     ],
-    ["Verdict", verdict.word],
   ]
+}
 
-  unicode.format_table(rows, [])
+fn fixed_results(check: Check) -> Text {
+  assessment = check.assessments[0]
+  var rows = figures(assessment)
+  rows.push(["Verdict", check.verdict().word])
+  "{volume_table(assessment)}\n{unicode.format_table(rows, [])}"
+}
+
+fn summary(check: Check) -> Text {
+  var rows: List<List<Text>> = [["Test (µL)", "Mean (µL)", "Systematic (%)", "CV (%)", "Result"]]
+  for assessment in check.assessments {
+    accuracy = assessment.accuracy
+    rows.push([
+      short(assessment.target.volume),
+      "{accuracy.mean}",
+      signed(accuracy.systematic),
+      "{accuracy.random}",
+      standing(assessment.is_within_limits()),
+    ])
+  }
+
+  unicode.format_table(rows, [:right, :right, :right, :right, :right])
+}
+
+fn variable_results(check: Check) -> Text {
+  var text = ""
+  for at, assessment in check.assessments {
+    volume = short(assessment.target.volume)
+    text.add("Test volume {at + 1} of {check.assessments.size}: {volume} µL\n\n")
+    text.add("{volume_table(assessment)}\n{unicode.format_table(figures(assessment), [])}\n")
+  }
+
+  "{text}{summary(check)}\nVerdict  {check.verdict().word}\n"
 }
 
 pub fn results(check: Check) -> Text {
-  assessment = check.assessments[0]
-  "{heading(check.setup)}\n\n{volume_table(assessment)}\n{summary(assessment, check.verdict())}"
+  body = match check.setup.kind() {
+    :fixed => fixed_results(check)
+    :variable => variable_results(check)
+  }
+
+  "{heading(check.setup)}\n\n{body}"
 }
