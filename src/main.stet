@@ -6,7 +6,7 @@ import io
 import screen_io { Interrupted }
 import system
 import ./accuracy { Verdict }
-import ./assessment { Check }
+import ./assessment { Check, Kind }
 import ./certificate
 import ./dialog
 import ./report
@@ -14,26 +14,27 @@ import ./series { ReadingCount }
 import ./session
 
 // No file is changed unless the technician has confirmed a verdict.
-claim before certificate.save(_, _) { last confirm_verdict returned true }
+claim before certificate.save(_, _, _) { last confirm_verdict returned true }
 claim never uses files except [certificate.check_file, certificate.save]
 
 // Nothing is asked until the file has passed its check, and no other file is saved to.
 claim before dialog.ask(_) { certificate.check_file returned _ }
-claim before certificate.save(file, _) { certificate.check_file(file) returned _ }
+claim before certificate.save(file, kind, _) { certificate.check_file(file, kind) returned _ }
 
 // What's saved is the certificate of the check that they confirmed, and it's saved only once.
-claim before certificate.save(_, saved) {
+claim before certificate.save(_, kind, saved) {
   last confirm_verdict(confirmed) returned true
-    and last certificate.line(certified, _) returned line
+    and last certificate.lines(certified, _) returned lines
     and certified == confirmed
-    and saved == line
+    and saved == lines
+    and kind == confirmed.setup.kind()
 }
 
-claim before certificate.save(_, _) { certificate.save never returned _ }
+claim before certificate.save(_, _, _) { certificate.save never returned _ }
 
 // Unless a person types at a terminal, nothing is saved once an answer has been refused.
-claim before certificate.save(_, _) { session.has_reported_refusals() }
-claim before certificate.save(_, _) { dialog.has_skipped_no_line() }
+claim before certificate.save(_, _, _) { session.has_reported_refusals() }
+claim before certificate.save(_, _, _) { dialog.has_skipped_no_line() }
 
 // They're only asked once that check's report has been printed.
 claim before confirm_verdict(check) { last show_report(shown) returned _ and shown == check }
@@ -75,7 +76,7 @@ fn confirm_verdict(check: Check) -> Bool {
 }
 
 // A full disk or a locked file shouldn't cost the technician a whole series, so they can try again.
-fn save_with_retries(file: Path, line: Str) {
+fn save_with_retries(file: Path, kind: Kind, lines: Str) {
   claim if succeeds { certificate.save returned _ }
 
   loop {
@@ -84,10 +85,10 @@ fn save_with_retries(file: Path, line: Str) {
     invariant session.has_reported_refusals()
 
     {
-      certificate.save(file, line)
+      certificate.save(file, kind, lines)
       return dialog.say("The certificate is saved in {file.text()}.")
     } catch e {
-      dialog.say("This certificate couldn't be saved: {e}\n{line}")
+      dialog.say("This certificate couldn't be saved: {e}\n{lines}")
     }
 
     if not dialog.confirm("Try again?") { fail Declined {} }
@@ -101,13 +102,13 @@ fn run(options: Options) -> Verdict {
   }
 
   file: Path = options.certificates?.path() else "certificates.csv"
-  certificate.check_file(file)
+  certificate.check_file(file, :fixed)
 
   check = session.check_pipette(options.readings)
   show_report(check)
   if not confirm_verdict(check) { fail Declined {} }
 
-  save_with_retries(file, certificate.line(check, Clock.now()))
+  save_with_retries(file, :fixed, certificate.lines(check, Clock.now()))
   check.verdict()
 }
 

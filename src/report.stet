@@ -10,7 +10,7 @@ fn signed(error: Percent) -> Text {
   if error > 0 { "+{error}" } else { "{error}" }
 }
 
-fn standing(is_ok: Bool) -> Text {
+pub fn standing(is_ok: Bool) -> Text {
   if is_ok { "within" } else { "OVER" }
 }
 
