@@ -1,5 +1,5 @@
 // Reads what the technician types. Each function returns none for an answer that it refuses.
-import ./accuracy { Nominal }
+import ./accuracy { Nominal, TestVolume }
 import ./assessment { PipetteId }
 import ./conversion {
   Celsius, Hectopascals, Humidity, Hundredths, Loss, Microliters, Milligrams, Reading,
@@ -8,6 +8,19 @@ import ./conversion {
 pub fn pipette(answer: Str) -> PipetteId? { PipetteId.of(answer) }
 
 pub fn nominal(answer: Str) -> Nominal? { Nominal.of(try Microliters.read(answer)) }
+
+pub fn test_volumes(answer: Str, nominal: Nominal) -> List<TestVolume>? {
+  claim if result is some(volumes) {
+    volumes.size >= 2 and assessment.are_test_volumes(volumes, nominal)
+  }
+
+  var volumes = List<TestVolume>()
+  for word in answer.split(' ') {
+    if not word.is_empty() { volumes.push(try TestVolume.of(try Microliters.read(word))) }
+  }
+
+  if volumes.size >= 2 and assessment.are_test_volumes(volumes, nominal) { volumes } else { none }
+}
 
 pub fn temperature(answer: Str) -> Celsius? { Celsius.of(try Hundredths.read(answer)) }
 

@@ -27,3 +27,22 @@ test "no ID can shift a certificate's columns or run as a formula" {
   expect pipette(each("", "a\nb", "a\u{1b}[2J", "a,b", "a;=b", "a\"b")) is none
   expect pipette(each("=1", "+a", "-a", "@a")) is none
 }
+
+test "two to five test volumes are taken, in the order typed" {
+  expect test_volumes("100 50 10", 100) == [100, 50, 10]
+  expect test_volumes("30   100.0", 100) == [30, 100]
+  expect test_volumes("10 99.9999 100 10.0001 50", 100) == [10, 99.9999, 100, 10.0001, 50]
+  expect test_volumes("1 0.1", 1) == [1, 0.1]
+}
+
+test "any other list of test volumes is refused" {
+  expect test_volumes(each("", "100", "100 80 60 40 20 10", "50 10"), 100) is none
+  expect test_volumes(each("100 100", "100 50 50.0", "50 100 50"), 100) is none
+  expect test_volumes(each("100 9.9999", "100 100.0001", "100 0", "100 -50"), 100) is none
+  expect test_volumes(each("100 50.00001", "100, 50", "100\t50", "100 50 µL"), 100) is none
+}
+
+test "a tenth of the nominal volume isn't rounded down" {
+  expect test_volumes("1.0001 0.1", 1.0001) is none
+  expect test_volumes("1.0001 0.1001", 1.0001) == [1.0001, 0.1001]
+}

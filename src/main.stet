@@ -39,12 +39,14 @@ claim before certificate.save(_, _, _) { dialog.has_skipped_no_line() }
 // They're only asked once that check's report has been printed.
 claim before confirm_verdict(check) { last show_report(shown) returned _ and shown == check }
 
-// A report is only printed for a check with as many readings as the command line requires.
+// A report is only printed for the kind of check that the command line asks for, with as many
+// readings as it requires at every test volume.
 claim before show_report(check) {
   last session.check_pipette returned checked
     and checked == check
     and any cli.read<Options>(_, _, _, _, _) returned options {
-      every assessment in check.assessments { assessment.volumes.size == options.readings }
+      (check.setup.kind() == :variable) == options.variable
+        and every assessment in check.assessments { assessment.volumes.size == options.readings }
     }
 }
 
@@ -53,11 +55,13 @@ claim never uses report.results except [show_report]
 // Checks a pipette by weighing the water that it dispenses.
 data Options {
   readings: ReadingCount = 10,  // how many valid readings a verdict needs
-  certificates: cli.File?,      // the file to add the certificate to (default certificates.csv)
+  variable: Bool,               // check an adjustable pipette at several volumes
+  // the file to add the certificate to (default certificates.csv, or variable-certificates.csv)
+  certificates: cli.File?,
 }
 
 Options is cli.Cli {
-  readings as "--readings N", certificates as "--certificates FILE"
+  readings as "--readings N", variable as "--variable", certificates as "--certificates FILE"
 }
 
 // The technician chose not to save the certificate.
@@ -95,20 +99,28 @@ fn save_with_retries(file: Path, kind: Kind, lines: Str) {
   }
 }
 
+fn default_file(kind: Kind) -> Path {
+  match kind {
+    :fixed => "certificates.csv"
+    :variable => "variable-certificates.csv"
+  }
+}
+
 fn run(options: Options) -> Verdict {
   claim if succeeds { certificate.save returned _ }
   claim if succeeds {
     last confirm_verdict(confirmed) returned true and result == confirmed.verdict()
   }
 
-  file: Path = options.certificates?.path() else "certificates.csv"
-  certificate.check_file(file, :fixed)
+  kind: Kind = if options.variable { :variable } else { :fixed }
+  file = options.certificates?.path() else default_file(kind)
+  certificate.check_file(file, kind)
 
-  check = session.check_pipette(options.readings)
+  check = session.check_pipette(options.readings, kind)
   show_report(check)
   if not confirm_verdict(check) { fail Declined {} }
 
-  save_with_retries(file, :fixed, certificate.lines(check, Clock.now()))
+  save_with_retries(file, kind, certificate.lines(check, Clock.now()))
   check.verdict()
 }
 

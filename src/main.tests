@@ -9,7 +9,7 @@ import server/scenarios {
 import ./accuracy { Nominal }
 import ./conversion { Conditions }
 import ./report
-import ./samples { assess }
+import ./samples { assess, assess_each, good_at_100, high_at_30 }
 import ./series { ReadingCount }
 import ./textbook
 
@@ -1063,5 +1063,145 @@ test "piped answers are used even where there's a terminal" with scenarios {
     answers = lines("{setup} {good_series}")
     process = start_command("--readings 4", piped_input: answers.bytes, has_terminal: true)
     expect process.wait_for_exit(5s) == 0
+  })
+}
+
+// The rest of these tests are of a variable pipette.
+
+const at_100 = "99.6 -0.02 99.8 -0.02 99.7 -0.02 99.9 y"
+const at_50 = "50.31 -0.02 50.42 -0.03 50.36 -0.02 50.28 y"
+const at_30 = "30.68 -0.02 30.7 -0.02 30.66 -0.02 30.6904 y"  // This one is just over its limit.
+const at_10 = "10.35 -0.02 10.2 -0.01 10.5 -0.02 10.37 y"
+const variable_file = "variable-certificates.csv"
+
+// Returns the input for a 100 µL pipette. `answers` are those after the conditions.
+fn variable_input(volumes: Str, answers: Str) -> Text {
+  "P-17\n100\n{volumes}\n{lines("21.5 1013 50 {answers}")}"
+}
+
+fn check_variable(volumes: Str, answers: Str, options: Str = "") -> CommandResult {
+  run_command("--variable --readings 4 {options}", input: variable_input(volumes, answers))
+}
+
+// Returns the cells of each line in the variable checks' file, apart from its header.
+fn variable_rows() -> List<List<Text>> {
+  saved = read_file(variable_file) else return []
+  saved.lines()[1..].map(line => line.split(',').map(cell => Text(cell)))
+}
+
+// Returns each line's pipette, test volume, result and verdict.
+fn variable_certified() -> List<Text> {
+  variable_rows().map(cells => "{cells[1]} {cells[5]} {cells[18]} {cells[19]}")
+}
+
+test "a variable pipette passes at three volumes" with scenarios {
+  in_lab(() => {
+    result = check_variable("100 50 10", "{at_100} {at_50} {at_10} y")
+    expect result.exit_code == 0 and read_file("certificates.csv") is none
+    expect variable_certified()
+      == ["P-17 100 within PASS", "P-17 50 within PASS", "P-17 10 within PASS"]
+    expect result.stdout == """
+
+      Pipette P-17, 100 µL, at 21.5 °C, 1013 hPa and 50% humidity
+
+      Test volume 1 of 3: 100 µL
+
+      Reading  Mass (mg)  Volume (µL)  Blank (mg)
+            1    99.6000      99.9357     -0.0200
+            2    99.8000     100.1363     -0.0200
+            3    99.7000     100.0360     -0.0200
+            4    99.9000     100.2366
+
+      Z factor           1.003169 µL/mg
+      Evaporation        0.0200 mg per reading
+      Withdrawn          0 weighings
+      Mean volume        100.0862 µL
+      Systematic error   +0.087%, within the limit of ±0.8%
+      Random error (CV)  0.130%, within the limit of 0.3%
+
+      Test volume 2 of 3: 50 µL
+
+      Reading  Mass (mg)  Volume (µL)  Blank (mg)
+            1    50.3100      50.4928     -0.0200
+            2    50.4200      50.6032     -0.0300
+            3    50.3600      50.5430     -0.0200
+            4    50.2800      50.4627
+
+      Z factor           1.003169 µL/mg
+      Evaporation        0.0233 mg per reading
+      Withdrawn          0 weighings
+      Mean volume        50.5254 µL
+      Systematic error   +1.051%, within the limit of ±1.6%
+      Random error (CV)  0.122%, within the limit of 0.6%
+
+      Test volume 3 of 3: 10 µL
+
+      Reading  Mass (mg)  Volume (µL)  Blank (mg)
+            1    10.3500      10.3996     -0.0200
+            2    10.2000      10.2491     -0.0100
+            3    10.5000      10.5500     -0.0200
+            4    10.3700      10.4196
+
+      Z factor           1.003169 µL/mg
+      Evaporation        0.0167 mg per reading
+      Withdrawn          0 weighings
+      Mean volume        10.4046 µL
+      Systematic error   +4.046%, within the limit of ±8%
+      Random error (CV)  1.185%, within the limit of 3%
+
+      Test (µL)  Mean (µL)  Systematic (%)  CV (%)  Result
+            100   100.0862          +0.087   0.130  within
+             50    50.5254          +1.051   0.122  within
+             10    10.4046          +4.046   1.185  within
+
+      Verdict  PASS
+
+
+      """
+  })
+}
+
+test "a variable pipette that's over a limit at its first volume fails" with scenarios {
+  in_lab(() => {
+    result = check_variable("30 100", "{at_30} {at_100} y")
+    expect result.exit_code == 1 and result.stderr.count("Confirm the verdict FAIL") == 1
+    expect result.stdout == "\n{report.results(assess_each([high_at_30(), good_at_100()]))}\n"
+    expect variable_certified() == ["P-17 30 OVER FAIL", "P-17 100 within FAIL"]
+  })
+}
+
+// Expects that a variable check was stopped by this line of its input, before any result.
+fn expect_variable_stop_at(line_number: Int, result: CommandResult) {
+  expect_stop_at(line_number, result)
+  expect result.stdout == "" and read_file(variable_file) is none
+}
+
+test "test volumes that are refused stop a piped check, with a hint" with scenarios {
+  (volumes, answers) = each(("50 10", "{at_50} {at_10}"), ("100 9.9999", "{at_100} {at_10}"))
+  in_lab(() => {
+    result = check_variable(volumes, "{answers} y")
+    expect_variable_stop_at(3, result)
+    expect result.stderr.contains("Enter 2 to 5 different volumes from 10 to 100, including 100,")
+  })
+}
+
+test "each series is told its volume, and each reading's question names it" with scenarios {
+  in_lab(() => {
+    asked = check_variable("10 100", "{at_10} {at_100} y").stderr
+    (before, some(after)) = asked.cut_text("Series 2 of 2: set the pipette to 100 µL.\n")
+      else panic("there's a second series")
+    expect before.contains("Nominal volume (µL): Test volumes (µL): Water temperature")
+    expect before.contains("Series 1 of 2: set the pipette to 10 µL.\nReading 1 of 4")
+    expect before.count("Reading ") == 4 and before.count(" of 4 at 10 µL (mg)") == 4
+    expect after.count("Reading ") == 4 and after.count(" of 4 at 100 µL (mg)") == 4
+  })
+}
+
+test "a fixed check asks for no test volumes, and names none" with scenarios {
+  in_lab(() => {
+    asked = check_four("{setup} {good_series}").stderr
+    expect asked.contains("Nominal volume (µL): Water temperature")
+    expect asked.contains("mistyped weighing.\n\nReading 1 of 4 (mg): ")
+    expect read_file(variable_file) is none
   })
 }

@@ -1,6 +1,7 @@
 // Leads the technician through one check.
+import ./accuracy { Nominal, TestVolume }
 import ./answers
-import ./assessment { Assessment, Check, Setup }
+import ./assessment { Assessment, Check, Kind, Setup }
 import ./conversion { Conditions, Loss, Milligrams }
 import ./dialog { Choice }
 import ./report { short }
@@ -12,6 +13,7 @@ pub spec fn has_reported_refusals() -> Bool {
     or (dialog.yes_or_no never returned none
       and answers.pipette never returned none
       and answers.nominal never returned none
+      and answers.test_volumes never returned none
       and answers.temperature never returned none
       and answers.pressure never returned none
       and answers.humidity never returned none
@@ -32,9 +34,15 @@ spec fn is_latest_answer(question: Str, answer: Str) -> Bool {
   last dialog.ask(asked) returned typed and asked == question and typed == answer
 }
 
-fn ask_setup() -> Setup {
+fn test_volumes_hint(nominal: Nominal) -> Text {
+  "Enter 2 to 5 different volumes from {short(nominal.div(10, :up))} to {short(nominal)}, "
+    + "including {short(nominal)}, separated by spaces and with at most 4 decimal places."
+}
+
+fn ask_setup(kind: Kind) -> Setup {
   claim dialog.refuse called or answers.pipette never returned none
   claim dialog.refuse called or answers.nominal never returned none
+  claim dialog.refuse called or answers.test_volumes never returned none
   claim dialog.refuse called or answers.temperature never returned none
   claim dialog.refuse called or answers.pressure never returned none
   claim dialog.refuse called or answers.humidity never returned none
@@ -43,6 +51,7 @@ fn ask_setup() -> Setup {
   // Each field is the answer to its own question, although several have the same type of number.
   claim before answers.pipette(answer) { is_latest_answer("Pipette ID", answer) }
   claim before answers.nominal(answer) { is_latest_answer("Nominal volume (µL)", answer) }
+  claim before answers.test_volumes(answer, _) { is_latest_answer("Test volumes (µL)", answer) }
   claim before answers.temperature(answer) { is_latest_answer("Water temperature (°C)", answer) }
   claim before answers.pressure(answer) { is_latest_answer("Air pressure (hPa)", answer) }
   claim before answers.humidity(answer) { is_latest_answer("Relative humidity (%)", answer) }
@@ -59,6 +68,11 @@ fn ask_setup() -> Setup {
       and h == result.conditions.humidity
   }
 
+  claim if succeeds { result.kind() == kind }
+  claim if succeeds and kind == :variable {
+    last answers.test_volumes returned some(volumes) and volumes == result.test_volumes
+  }
+
   pipette = ask_until_valid(
     "Pipette ID",
     "Enter a serial number or a name, without , ; or \" and not starting with = + - or @.",
@@ -69,6 +83,15 @@ fn ask_setup() -> Setup {
     "Enter a number from 1 to 20000, with at most 4 decimal places.",
     answers.nominal,
   )
+  test_volumes: List<TestVolume> = match kind {
+    :fixed => [nominal]
+    :variable => ask_until_valid(
+      "Test volumes (µL)",
+      test_volumes_hint(nominal),
+      answer => answers.test_volumes(answer, nominal),
+    )
+  }
+
   temperature = ask_until_valid(
     "Water temperature (°C)",
     "Enter a number from 0 to 40, with at most 2 decimal places.",
@@ -86,7 +109,7 @@ fn ask_setup() -> Setup {
   )
 
   conditions = Conditions { temperature, pressure, humidity }
-  Setup { pipette, nominal, test_volumes: [nominal], conditions }
+  Setup { pipette, nominal, test_volumes, conditions }
 }
 
 const instructions = """
@@ -181,20 +204,21 @@ fn offer_withdrawal(edit series: Series) {
   dialog.say("{choice.label()} is withdrawn.")
 }
 
-fn question_for(series: Series, slot: Slot) -> Text {
+fn question_for(series: Series, slot: Slot, kind: Kind, volume: TestVolume) -> Text {
+  at_volume = if kind == :variable { " at {short(volume)} µL" } else { "" }
   match slot {
-    :reading(at) => "Reading {at + 1} of {series.readings.size} (mg)"
+    :reading(at) => "Reading {at + 1} of {series.readings.size}{at_volume} (mg)"
     :blank(at) => "  Blank {at + 1} of {series.blanks.size} (mg)"
   }
 }
 
 // Asks once for a slot's mass. The slot stays empty if the answer is anything else.
-fn weigh(edit series: Series, slot: Slot, max_loss: Loss) {
+fn weigh(edit series: Series, slot: Slot, kind: Kind, volume: TestVolume) {
   proved require series.next_slot() == slot
 
   claim series.readings.size == old series.readings.size
 
-  answer = dialog.ask(question_for(series, slot))
+  answer = dialog.ask(question_for(series, slot, kind, volume))
   if answers.is_withdrawal(answer) { return offer_withdrawal(edit series) }
 
   match slot {
@@ -203,6 +227,7 @@ fn weigh(edit series: Series, slot: Slot, max_loss: Loss) {
       series.record_reading(at, mass)
     }
     :blank(at) => {
+      max_loss = assessment.max_loss(volume)
       loss = answers.blank(answer, max_loss) else return dialog.refuse(blank_hint(max_loss))
       series.record_blank(at, loss)
     }
@@ -221,10 +246,10 @@ spec fn is_empty_or_recorded(slot: Slot, mass: Milligrams?) -> Bool {
 }
 
 // The series closes before any result is shown, so the verdict can't guide a withdrawal.
-fn weigh_series(required: ReadingCount, max_loss: Loss) -> Closed {
+fn weigh_series(required: ReadingCount, kind: Kind, volume: TestVolume) -> Closed {
   claim if succeeds { result.readings.size == required }
   claim if succeeds {
-    every loss in result.blanks { loss <= max_loss }
+    every loss in result.blanks { assessment.is_allowed_loss(loss, volume) }
   }
 
   claim if succeeds { has_reported_refusals() }
@@ -253,22 +278,23 @@ fn weigh_series(required: ReadingCount, max_loss: Loss) -> Closed {
     after Series.withdraw(_, slot) returned _ { is_empty_or_recorded(slot, result.mass(slot)) }
   }
 
-  // What's recorded is the latest answer, and the question was about that slot.
+  // What's recorded is the latest answer, and the question was about that slot and this volume.
+  // Blanks are held to this volume's own limit, and to no tighter one.
   claim before Series.record_reading(series, at, mass) {
     last dialog.ask(asked) returned answer
-      and asked == question_for(series, :reading(at))
+      and asked == question_for(series, :reading(at), kind, volume)
       and answers.reading(answer) == mass
   }
 
   claim before Series.record_blank(series, at, loss) {
     last dialog.ask(asked) returned answer
-      and asked == question_for(series, :blank(at))
-      and answers.blank(answer, max_loss) == loss
+      and asked == question_for(series, :blank(at), kind, volume)
+      and answers.blank(answer, assessment.max_loss(volume)) == loss
   }
 
   var series = Series.new(required)
   loop {
-    invariant every blank in series.blanks { (blank else 0) <= max_loss }
+    invariant every blank in series.blanks { (blank else 0) <= assessment.max_loss(volume) }
     invariant has_reported_refusals()
     invariant dialog.has_skipped_no_line()
     invariant series.withdrawals == Series.withdraw.calls.size
@@ -278,7 +304,7 @@ fn weigh_series(required: ReadingCount, max_loss: Loss) -> Closed {
     }
 
     if series.next_slot() is some(slot) {
-      weigh(edit series, slot, max_loss)
+      weigh(edit series, slot, kind, volume)
       continue
     }
 
@@ -299,25 +325,32 @@ fn assess_volume(setup: Setup, at: Size, required: ReadingCount) -> Assessment {
     result.target == setup.target(at) and result.conditions == setup.conditions
   }
 
+  // Its weighings are those that were entered for this volume.
   claim if succeeds {
-    last weigh_series returned weighings and result.weighings == weighings
+    last weigh_series(_, kind, volume) returned weighings
+      and kind == setup.kind()
+      and volume == result.target.volume
+      and weighings == result.weighings
   }
 
-  // Blanks are held to this test volume's own limit, and to no tighter one.
-  claim before weigh_series(_, max_loss) { max_loss == assessment.max_loss(setup.test_volumes[at]) }
-
   target = setup.target(at)
-  weighings = weigh_series(required, assessment.max_loss(target.volume))
+  if setup.kind() == :variable {
+    count = setup.test_volumes.size
+    dialog.say("Series {at + 1} of {count}: set the pipette to {short(target.volume)} µL.")
+  }
+
+  weighings = weigh_series(required, setup.kind(), target.volume)
   Assessment.of(target, setup.conditions, weighings)
 }
 
-pub fn check_pipette(required: ReadingCount) -> Check {
+pub fn check_pipette(required: ReadingCount, kind: Kind) -> Check {
   claim if succeeds { has_reported_refusals() }
   claim if succeeds { dialog.has_skipped_no_line() }
   claim if succeeds {
     every done in result.assessments { done.weighings.readings.size == required }
   }
 
+  claim if succeeds { result.setup.kind() == kind }
   claim if succeeds { last ask_setup returned entered and result.setup == entered }
   claim if succeeds {
     every at in 0..result.assessments.size {
@@ -325,7 +358,7 @@ pub fn check_pipette(required: ReadingCount) -> Check {
     }
   }
 
-  setup = ask_setup()
+  setup = ask_setup(kind)
   dialog.say(instructions)
   var assessments = List<Assessment>()
   for at in 0..setup.test_volumes.size { assessments.push(assess_volume(setup, at, required)) }
