@@ -60,6 +60,8 @@ pub fn limits_at(target: Target) -> Limits {
 }
 
 fn scale(limit: Percent, target: Target) -> Percent {
+  require 0 <= limit <= 100
+
   Percent.units(limit.units * target.nominal.units / target.volume.units)
 }
 
@@ -220,8 +222,16 @@ pub proof fn a_pipette_that_is_far_off_fails(volumes: Volumes, target: Target) {
 
   claim not meets_limits(volumes, target)
 
-  prove total(volumes) * 100 <= volumes.size * target.volume.units * 70
-    or total(volumes) * 100 >= volumes.size * target.volume.units * 130
+  spec least = (target.volume.units * 130).ceil_div(100)
+  spec most = target.volume.units * 70 / 100
+  prove limits_at(target).systematic <= 25
+  prove if (every volume in volumes { volume.units <= most }) {
+    total(volumes) <= volumes.size * most
+  }
+
+  prove if (every volume in volumes { volume.units >= least }) {
+    total(volumes) >= volumes.size * least
+  }
 }
 
 pub proof fn a_perfect_pipette_passes(volumes: Volumes, target: Target) {

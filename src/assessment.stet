@@ -42,6 +42,8 @@ pub fn Setup.kind(self) -> Kind {
 pub fn Setup.target(self, at: Size) -> Target {
   require at < @test_volumes.size
 
+  claim result.volume == @test_volumes[at] and result.nominal == @nominal
+
   Target { volume: @test_volumes[at], nominal: @nominal }
 }
 

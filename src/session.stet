@@ -325,6 +325,8 @@ fn assess_volume(setup: Setup, at: Size, required: ReadingCount) -> Assessment {
     result.target == setup.target(at) and result.conditions == setup.conditions
   }
 
+  claim if succeeds { result.weighings.readings.size == required }
+
   // Its weighings are those that were entered for this volume.
   claim if succeeds {
     last weigh_series(_, kind, volume) returned weighings
@@ -361,6 +363,11 @@ pub fn check_pipette(required: ReadingCount, kind: Kind) -> Check {
   setup = ask_setup(kind)
   dialog.say(instructions)
   var assessments = List<Assessment>()
-  for at in 0..setup.test_volumes.size { assessments.push(assess_volume(setup, at, required)) }
+  for at in 0..setup.test_volumes.size {
+    invariant every done in assessments { done.weighings.readings.size == required }
+
+    assessments.push(assess_volume(setup, at, required))
+  }
+
   Check.of(setup, assessments)
 }
