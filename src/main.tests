@@ -6,8 +6,8 @@ import extra/tui
 import server/scenarios {
   CommandResult, HostProcess, becomes_true, read_file, run_command, set_disk_fault, start_command,
 }
-import ./accuracy { Nominal }
-import ./conversion { Conditions }
+import ./accuracy { Nominal, TestVolume }
+import ./conversion { Conditions, Microliters }
 import ./report
 import ./samples { assess, assess_each, good_at_100, high_at_30 }
 import ./series { ReadingCount }
@@ -135,15 +135,22 @@ test "a 2 µL pipette passes with a blank of 0.05 mg" with scenarios {
   })
 }
 
-// How far a delivery is from the nominal volume, in 0.01% of that volume, and how much a blank
+// How far a delivery is from the volume that's set, in 0.01% of that volume, and how much a blank
 // loses, in 255ths of its limit.
 data Delivery { deviation: Deviation, loss: u8 }
 type Deviation = Int where -300 <= it <= 300
 type Deliveries = List<Delivery> where 4 <= it.size <= 12
 type Withdrawals = Int where 0 <= it <= 3
 
-// A check of a pipette that's close enough to its nominal volume for either verdict to be likely.
-data Bench { nominal: Nominal, conditions: Conditions, deliveries: Deliveries }
+// A series that's close enough to the volume that's set for either result to be likely.
+data Bench { volume: TestVolume, conditions: Conditions, deliveries: Deliveries }
+
+// A check of a pipette at just its nominal volume.
+data FixedBench { nominal: Nominal, conditions: Conditions, deliveries: Deliveries }
+
+fn FixedBench.series(self) -> Bench {
+  Bench { volume: @nominal, conditions: @conditions, deliveries: @deliveries }
+}
 
 fn Bench.z_factor(self) -> F64 {
   textbook.z_factor(
@@ -154,11 +161,11 @@ fn Bench.z_factor(self) -> F64 {
 }
 
 fn Bench.mass(self, share: Int) -> F64 {
-  (F64(@nominal) * F64(share) / @z_factor()).round() / 10_000.0
+  (F64(@volume) * F64(share) / @z_factor()).round() / 10_000.0
 }
 
 fn Bench.loss(self, delivery: Delivery) -> F64 {
-  (textbook.max_loss(F64(@nominal)) * 10_000.0 * F64(delivery.loss) / 255.0).floor() / 10_000.0
+  (textbook.max_loss(F64(@volume)) * 10_000.0 * F64(delivery.loss) / 255.0).floor() / 10_000.0
 }
 
 fn Bench.readings(self) -> List<F64> {
@@ -169,18 +176,23 @@ fn Bench.readings(self) -> List<F64> {
 
 fn Bench.losses(self) -> List<F64> { @deliveries[1..].map(delivery => @loss(delivery)) }
 
-// The first reading is mistyped and withdrawn this many times.
-fn Bench.run(self, withdrawals: Withdrawals = 0) -> CommandResult {
-  var typed =
-    "P-17 {@nominal} {@conditions.temperature} {@conditions.pressure} {@conditions.humidity}"
-  typed += " 1 w r1".repeat(withdrawals)
+// Returns the series' answers. The first reading is mistyped and withdrawn this many times.
+fn Bench.answers(self, withdrawals: Withdrawals) -> Text {
+  var typed = "1 w r1 ".repeat(withdrawals)
   losses = @losses()
   for at, reading in @readings() {
-    typed += " {reading.to_fixed(4)}"
-    if at < losses.size { typed += " -{losses[at].to_fixed(4)}" }
+    typed += "{reading.to_fixed(4)} "
+    if at < losses.size { typed += "-{losses[at].to_fixed(4)} " }
   }
 
-  run_command("--readings {@deliveries.size}", input: lines("{typed} y y"))
+  "{typed}y"
+}
+
+fn Conditions.answers(self) -> Text { "{@temperature} {@pressure} {@humidity}" }
+
+fn FixedBench.run(self, withdrawals: Withdrawals = 0) -> CommandResult {
+  typed = "P-17 {@nominal} {@conditions.answers()} {@series().answers(withdrawals)} y"
+  run_command("--readings {@deliveries.size}", input: lines(typed))
 }
 
 // Returns the words that follow a label in a report, without the signs around their numbers.
@@ -200,49 +212,64 @@ fn shown_rows(printed: Str) -> List<List<Text>> {
 
 fn number(word: Str) -> F64 { word.to_float() else panic("{word} isn't a number") }
 
-// Each figure is compared with what the model makes of those before it, so the tolerances are just
-// the report's rounding.
-test "the report of any check agrees with the textbook" (bench: Bench) with scenarios {
+// Checks the heading and one series of a report, and returns whether both errors are within their
+// limits. Each figure is compared with what the model makes of those before it, so the tolerances
+// are just the report's rounding.
+fn expect_textbook_series(
+  printed: Str,
+  bench: Bench,
+  nominal: Nominal,
+  limits: (F64, F64),
+) -> Bool {
+  heading = shown(printed, "Pipette")
+  expect number(heading[1]) == F64(nominal)
+  expect number(heading[4]) == F64(bench.conditions.temperature)
+  expect number(heading[6]) == F64(bench.conditions.pressure)
+  expect number(heading[9]) == F64(bench.conditions.humidity)
+
+  z = number(shown(printed, "Z factor")[0])
+  evaporation = number(shown(printed, "Evaporation")[0])
+  expect z.is_near(bench.z_factor(), textbook.z_tolerance)
+  expect evaporation.is_near(textbook.mean(bench.losses()), 0.000051)
+
+  rows = shown_rows(printed)
+  expect rows.map(row => number(row[1])) == bench.readings()
+  expect rows.filter_map(row => row.get(3).map(blank => -number(blank))) == bench.losses()
+  expect rows[rows.size - 1].size == 3
+  volumes = rows.map(row => number(row[2]))
+  for at, reading in bench.readings() {
+    expect volumes[at].is_near((reading + evaporation) * z, 0.000051)
+  }
+
+  expect number(shown(printed, "Mean volume")[0]).is_near(textbook.mean(volumes), 0.000051)
+
+  systematic = shown(printed, "Systematic error")
+  random = shown(printed, "Random error (CV)")
+  exact = textbook.systematic_error(volumes, F64(bench.volume))
+  expect number(systematic[0]).is_near(exact + if exact < 0.0 { -0.0005 } else { 0.0005 }, 0.000501)
+  expect number(random[0]).is_near(textbook.random_error(volumes) + 0.0005, 0.000501)
+  expect (number(systematic[5]), number(random[5])) == limits
+
+  is_true = number(systematic[0]).abs() <= number(systematic[5])
+  is_precise = number(random[0]) <= number(random[5])
+  expect (systematic[1] == "within") == is_true and (random[1] == "within") == is_precise
+  is_true and is_precise
+}
+
+fn expect_verdict(result: CommandResult, passes: Bool) {
+  if passes {
+    expect shown(result.stdout, "Verdict") == ["PASS"] and result.exit_code == 0
+  } else {
+    expect shown(result.stdout, "Verdict") == ["FAIL"] and result.exit_code == 1
+  }
+}
+
+test "the report of any check agrees with the textbook" (bench: FixedBench) with scenarios {
   in_lab(() => {
     result = bench.run()
-    heading = shown(result.stdout, "Pipette")
-    expect number(heading[1]) == F64(bench.nominal)
-    expect number(heading[4]) == F64(bench.conditions.temperature)
-    expect number(heading[6]) == F64(bench.conditions.pressure)
-    expect number(heading[9]) == F64(bench.conditions.humidity)
-
-    z = number(shown(result.stdout, "Z factor")[0])
-    evaporation = number(shown(result.stdout, "Evaporation")[0])
-    expect z.is_near(bench.z_factor(), textbook.z_tolerance)
-    expect evaporation.is_near(textbook.mean(bench.losses()), 0.000051)
-
-    rows = shown_rows(result.stdout)
-    expect rows.map(row => number(row[1])) == bench.readings()
-    expect rows.filter_map(row => row.get(3).map(blank => -number(blank))) == bench.losses()
-    expect rows[rows.size - 1].size == 3
-    volumes = rows.map(row => number(row[2]))
-    for at, reading in bench.readings() {
-      expect volumes[at].is_near((reading + evaporation) * z, 0.000051)
-    }
-
-    expect number(shown(result.stdout, "Mean volume")[0]).is_near(textbook.mean(volumes), 0.000051)
-
-    systematic = shown(result.stdout, "Systematic error")
-    random = shown(result.stdout, "Random error (CV)")
-    exact = textbook.systematic_error(volumes, F64(bench.nominal))
-    expect number(systematic[0])
-      .is_near(exact + if exact < 0.0 { -0.0005 } else { 0.0005 }, 0.000501)
-    expect number(random[0]).is_near(textbook.random_error(volumes) + 0.0005, 0.000501)
-    expect (number(systematic[5]), number(random[5])) == textbook.limits(F64(bench.nominal))
-
-    is_true = number(systematic[0]).abs() <= number(systematic[5])
-    is_precise = number(random[0]) <= number(random[5])
-    expect (systematic[1] == "within") == is_true and (random[1] == "within") == is_precise
-    if is_true and is_precise {
-      expect shown(result.stdout, "Verdict") == ["PASS"] and result.exit_code == 0
-    } else {
-      expect shown(result.stdout, "Verdict") == ["FAIL"] and result.exit_code == 1
-    }
+    limits = textbook.limits(F64(bench.nominal))
+    passes = expect_textbook_series(result.stdout, bench.series(), bench.nominal, limits)
+    expect_verdict(result, passes)
   })
 }
 
@@ -695,7 +722,7 @@ fn certificate_for(printed: Str) -> List<Text> {
   ]
 }
 
-test "any certificate says what its report showed" (bench: Bench, withdrawals: Withdrawals)
+test "any certificate says what its report showed" (bench: FixedBench, withdrawals: Withdrawals)
     with scenarios {
   in_lab(() => {
     result = bench.run(withdrawals)
@@ -1074,6 +1101,10 @@ const at_30 = "30.68 -0.02 30.7 -0.02 30.66 -0.02 30.6904 y"  // This one is jus
 const at_10 = "10.35 -0.02 10.2 -0.01 10.5 -0.02 10.37 y"
 const variable_file = "variable-certificates.csv"
 
+const variable_header = "time,pipette,nominal_ul,test,tests,test_ul,temperature_c,pressure_hpa,"
+  + "humidity_percent,readings,withdrawn,z_factor,evaporation_mg,mean_ul,systematic_percent,"
+  + "systematic_limit_percent,cv_percent,cv_limit_percent,result,verdict"
+
 // Returns the input for a 100 µL pipette. `answers` are those after the conditions.
 fn variable_input(volumes: Str, answers: Str) -> Text {
   "P-17\n100\n{volumes}\n{lines("21.5 1013 50 {answers}")}"
@@ -1203,5 +1234,93 @@ test "a fixed check asks for no test volumes, and names none" with scenarios {
     expect asked.contains("Nominal volume (µL): Water temperature")
     expect asked.contains("mistyped weighing.\n\nReading 1 of 4 (mg): ")
     expect read_file(variable_file) is none
+  })
+}
+
+// A test volume in 0.1% of the nominal volume, and how far its deliveries are off.
+data Trial { share: Share, deliveries: [Delivery; 5], calm: u8, withdrawals: Withdrawals }
+type Share = Int where 100 <= it <= 999
+type OtherTrials = List<Trial> where 1 <= it.size <= 4
+
+// `full` is the trial at the nominal volume, and `full_at` picks its place among the others.
+data VariableBench {
+  nominal: Nominal,
+  conditions: Conditions,
+  full: Trial,
+  full_at: u8,
+  others: OtherTrials,
+}
+
+// Most trials have their deviations shrunk, or few checks would pass at every volume.
+fn VariableBench.series(self, trial: Trial, share: Int) -> Bench {
+  deliveries = trial.deliveries.map(delivery => {
+    Delivery { ..delivery, deviation: delivery.deviation / (1 + Int(trial.calm % 16)) }
+  })
+
+  volume = Microliters.units((@nominal.units * share).ceil_div(1000))
+  Bench { volume, conditions: @conditions, deliveries }
+}
+
+// Returns each series, with its count of withdrawals.
+fn VariableBench.plan(self) -> List<(Bench, Withdrawals)> {
+  var plan = List<(Bench, Withdrawals)>()
+  for trial in @others {
+    bench = @series(trial, trial.share)
+    if plan.all(other => other.0.volume != bench.volume) { plan.push((bench, trial.withdrawals)) }
+  }
+
+  plan.insert(Int(@full_at) % (plan.size + 1), (@series(@full, 1000), @full.withdrawals))
+  plan
+}
+
+test "any variable check agrees with the textbook, and its certificate with its report" (
+  pipette: VariableBench,
+) with scenarios {
+  plan = pipette.plan()
+  volumes = plan.map(((bench, _)) => "{bench.volume}").join(" ")
+  typed = plan.map(((bench, withdrawals)) => bench.answers(withdrawals)).join(" ")
+  input = "P-17\n{pipette.nominal}\n{volumes}\n{lines("{pipette.conditions.answers()} {typed} y")}"
+  in_lab(() => {
+    result = run_command("--variable --readings 5", input)
+    (series, some(summary)) = result.stdout.cut_text("Test (µL)") else panic("there's a summary")
+    parts = series.split_text("Test volume ").list()
+    summary_rows = summary.lines()[1..].map(line => line.words().map(word => Text(word)))
+    verdict = shown(summary, "Verdict")[0]
+    names = variable_header.split(',').list()
+    saved = variable_rows()
+    expect parts.size == plan.size + 1 and saved.size == plan.size
+
+    var passes = true
+    for at, (bench, withdrawals) in plan {
+      volume = report.short(bench.volume)
+      expect parts[at + 1].starts_with("{at + 1} of {plan.size}: {volume} µL\n")
+
+      // This reads as the report of a fixed check does.
+      printed = "{parts[0]}{parts[at + 1].trim_end()}\nVerdict {verdict}"
+      limits = textbook.scaled_limits(F64(pipette.nominal), F64(bench.volume))
+      is_within = expect_textbook_series(printed, bench, pipette.nominal, limits)
+      passes = passes and is_within
+      standing = if is_within { "within" } else { "OVER" }
+      expect shown(printed, "Withdrawn")[0] == "{withdrawals}"
+      expect summary_rows[at].map(word => Text(word.trim_prefix("+"))) == [
+        volume,
+        shown(printed, "Mean volume")[0],
+        shown(printed, "Systematic error")[0],
+        shown(printed, "Random error (CV)")[0],
+        standing,
+      ]
+
+      own: List<Text> = [
+        "time={saved[0][0]}",
+        "test={at + 1}",
+        "tests={plan.size}",
+        "test_ul={volume}",
+        "result={standing}",
+      ]
+      cells = List.filled_by(saved[at].size, i => "{names[i]}={saved[at][i]}")
+      expect cells.sorted() == (certificate_for(printed) + own).sorted()
+    }
+
+    expect_verdict(result, passes)
   })
 }

@@ -30,8 +30,8 @@ pub const z_tolerance = 0.0000055
 pub fn mean(values: [F64]) -> F64 { values.sum() / F64(values.size) }
 
 // The errors are in percent.
-pub fn systematic_error(volumes: [F64], nominal: F64) -> F64 {
-  100.0 * (mean(volumes) - nominal) / nominal
+pub fn systematic_error(volumes: [F64], test_volume: F64) -> F64 {
+  100.0 * (mean(volumes) - test_volume) / test_volume
 }
 
 pub fn random_error(volumes: [F64]) -> F64 {
@@ -47,5 +47,15 @@ pub fn limits(nominal: F64) -> (F64, F64) {
   (systematic, random)
 }
 
+// Returns those limits times nominal ÷ test volume, rounded down to 0.001%. The nudge makes up for
+// a float that's just under a whole number, and is too small to carry any other quotient over one.
+pub fn scaled_limits(nominal: F64, test_volume: F64) -> (F64, F64) {
+  (systematic, random) = limits(nominal)
+  (
+    (systematic * nominal / test_volume * 1000.0 + 1e-9).floor() / 1000.0,
+    (random * nominal / test_volume * 1000.0 + 1e-9).floor() / 1000.0,
+  )
+}
+
 // Returns the most that a blank may lose, in mg, by the rule in README.md.
-pub fn max_loss(nominal: F64) -> F64 { max(nominal / 100.0, 0.05) }
+pub fn max_loss(test_volume: F64) -> F64 { max(test_volume / 100.0, 0.05) }
