@@ -1324,3 +1324,140 @@ test "any variable check agrees with the textbook, and its certificate with its 
     expect_verdict(result, passes)
   })
 }
+
+test "a blank's limit is that of its own test volume" with scenarios {
+  in_lab(() => {
+    result = check_variable("100 10", "{at_100} 10.35 -0.1 10.2 -0.1001 10.5 -0.02 10.37 y y")
+    expect_variable_stop_at(18, result)
+    expect result.stderr.contains("Enter 0 or a loss of up to 0.1 mg,")
+
+    expect check_variable("10 100", "{at_10} 98.7 -1 98.7 -1 98.7 -1 98.7 y y").exit_code == 0
+  })
+}
+
+test "a pipette that delivers nothing at its smallest volume fails" with scenarios {
+  typed = "20 1000 45 1 0 1 0 1 0 1 y 0 -0.05 0 -0.05 0 -0.05 0 y y"
+  in_lab(() => {
+    result = run_command("--variable --readings 4", input: "P-1\n1\n1 0.1\n{lines(typed)}")
+    expect result.exit_code == 1
+    expect variable_certified() == ["P-1 1 within FAIL", "P-1 0.1 OVER FAIL"]
+  })
+}
+
+test "nothing can be withdrawn from a closed series" with scenarios {
+  (answers, line_number, hint) = each(
+    ("w r4 99.9 {at_10}", 15, "There's nothing to withdraw yet."),
+    (
+      "10.35 w r4 99.9 -0.02 10.2 -0.01 10.5 -0.02 10.37 y",
+      17,
+      ":   r1   Reading 1: 10.35 mg\nWith",
+    ),
+  )
+  in_lab(() => {
+    result = check_variable("100 10", "{at_100} {answers} y")
+    expect_variable_stop_at(line_number, result)
+    expect result.stderr.contains(hint)
+  })
+}
+
+test "a withdrawal changes only its own series, in a file that has a certificate" with scenarios {
+  start = "2027-01-05T09:30:00Z,P-17,100"
+  before = """
+    {variable_header}
+    {start},1,3,100,21.5,1013,50,4,0,1.003169,0.0200,100.0862,0.087,0.8,0.130,0.3,within,PASS
+    {start},2,3,50,21.5,1013,50,4,0,1.003169,0.0233,50.5254,1.051,1.6,0.122,0.6,within,PASS
+    {start},3,3,10,21.5,1013,50,4,0,1.003169,0.0167,10.4046,4.046,8,1.185,3,within,PASS
+
+    """
+  typed = "20 1000 45 1.96 -0.05 1.95 -0.03 1.97 -0.04 1.94 y "
+    + "1.7 -0.05 0.18 w r1 0.17 -0.04 0.16 -0.03 0.19 y y"
+  in_lab(() => {
+    scenarios.write_file(variable_file, before)
+    result = run_command("--variable --readings 4", input: "P-2\n2\n2  0.2\n{lines(typed)}")
+    expect result.exit_code == 0 and read_file(variable_file)?.starts_with(before) == true
+    expect variable_certified()[3..] == ["P-2 2 within PASS", "P-2 0.2 within PASS"]
+    expect result.stdout == """
+
+      Pipette P-2, 2 µL, at 20 °C, 1000 hPa and 45% humidity
+
+      Test volume 1 of 2: 2 µL
+
+      Reading  Mass (mg)  Volume (µL)  Blank (mg)
+            1     1.9600       2.0057     -0.0500
+            2     1.9500       1.9956     -0.0300
+            3     1.9700       2.0157     -0.0400
+            4     1.9400       1.9856
+
+      Z factor           1.002838 µL/mg
+      Evaporation        0.0400 mg per reading
+      Withdrawn          0 weighings
+      Mean volume        2.0007 µL
+      Systematic error   +0.033%, within the limit of ±2.5%
+      Random error (CV)  0.648%, within the limit of 2%
+
+      Test volume 2 of 2: 0.2 µL
+
+      Reading  Mass (mg)  Volume (µL)  Blank (mg)
+            1     0.1700       0.2106     -0.0500
+            2     0.1800       0.2206     -0.0400
+            3     0.1600       0.2006     -0.0300
+            4     0.1900       0.2307
+
+      Z factor           1.002838 µL/mg
+      Evaporation        0.0400 mg per reading
+      Withdrawn          1 weighing
+      Mean volume        0.2156 µL
+      Systematic error   +7.813%, within the limit of ±25%
+      Random error (CV)  6.006%, within the limit of 20%
+
+      Test (µL)  Mean (µL)  Systematic (%)  CV (%)  Result
+              2     2.0007          +0.033   0.648  within
+            0.2     0.2156          +7.813   6.006  within
+
+      Verdict  PASS
+
+
+      """
+  })
+}
+
+test "no result is shown or saved until the last series is closed" with scenarios {
+  answers = "{at_30} {at_100}".words().list()
+  given = answers[..each(1..answers.size)].join(" ")
+  in_lab(() => {
+    result = check_variable("30 100", given)
+    expect result.exit_code == 3 and result.stdout == "" and read_file(variable_file) is none
+    expect not result.stderr.contains("OVER") and not result.stderr.contains("FAIL")
+  })
+}
+
+test "each series needs ten readings unless the command says otherwise" with scenarios {
+  in_lab(() => {
+    full = "99.7{" 0 99.7".repeat(9)} y"
+    nine = variable_input("100 10", "{full} 10{" 0 10".repeat(8)} y y")
+    expect_variable_stop_at(44, run_command("--variable", input: nine))
+
+    ten = variable_input("100 10", "{full} 10{" 0 10".repeat(9)} y y")
+    expect run_command("--variable", input: ten).exit_code == 0
+  })
+}
+
+test "on a terminal, test volumes are asked for again, and the menu has only the open series"
+    with scenarios {
+  in_lab(() => {
+    process = start_command("--variable --readings 4", has_terminal: true)
+    press(process, "", "Pipette ID:")
+    press(process, "P-17\r100\r50 10\r", "Enter 2 to 5 different volumes")
+    press(process, "100 10\r21.5\r1013\r50\r", "Reading 1 of 4 at 100 µL")
+    press(process, "{at_100} ".replace(" ", "\r"), "set the pipette to 10 µL")
+    press(process, "99.9\rw\r", "> Reading 1")
+    expect not screen(process).contains("Reading 4:")
+
+    press(process, "\r", "Reading 1: 99.9 mg is withdrawn.")
+    press(process, "{at_10} ".replace(" ", "\r"), "Confirm the verdict PASS")
+    press(process, "y\r", "The certificate is saved in variable-certificates.csv.")
+    expect process.wait_for_exit(5s) == 0
+    expect variable_rows().map(cells => (cells[10], cells[13]))
+      == [("0", "100.0862"), ("1", "10.4046")]
+  })
+}
