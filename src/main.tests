@@ -1461,3 +1461,116 @@ test "on a terminal, test volumes are asked for again, and the menu has only the
       == [("0", "100.0862"), ("1", "10.4046")]
   })
 }
+
+const failing_answers = "{at_100} {at_30} {at_10} y"
+
+const failing_lines: List<Text> = [
+  "P-17 100 within FAIL",
+  "P-17 30 OVER FAIL",
+  "P-17 10 within FAIL",
+]
+
+fn failing_input(pipette: Str = "P-17") -> Text {
+  variable_input("100 30 10", failing_answers).replace("P-17", pipette)
+}
+
+fn check_failing(pipette: Str = "P-17") -> CommandResult {
+  run_command("--variable --readings 4", input: failing_input(pipette))
+}
+
+test "each kind of check refuses the other kind's file" with scenarios {
+  in_lab(() => {
+    fixed = "--readings 4 --certificates bench-2.csv"
+    expect run_command(fixed, input: lines("{setup} {good_series}")).exit_code == 0
+    before = read_file("bench-2.csv")
+    result = check_variable("100 50 10", "{at_100} {at_50} {at_10} y", "--certificates bench-2.csv")
+    expect result.exit_code == 3 and result.stdout == "" and read_file("bench-2.csv") == before
+    expect result.stderr.contains("\"bench-2.csv\": {wrong_header}")
+    expect not result.stderr.contains("Pipette ID")
+
+    expect check_failing().exit_code == 1
+    expect_refusal(variable_file, wrong_header)
+  })
+}
+
+test "a variable check adds to the file that's named, as a spreadsheet left it" with scenarios {
+  before = each("", variable_header, "\u{feff}{variable_header}\r\n")
+  in_lab(() => {
+    scenarios.write_file("lab.csv", before)
+    expect check_variable("100 30 10", failing_answers, "--certificates lab.csv").exit_code == 1
+    saved = (read_file("lab.csv") else "").trim_prefix("\u{feff}").lines().map(line => Text(line))
+    expect saved.size == 4 and saved[0] == variable_header and read_file(variable_file) is none
+  })
+}
+
+test "a variable verdict that isn't confirmed isn't saved" with scenarios {
+  in_lab(() => {
+    result = check_variable("100 10", "{at_100} {at_10} n")
+    expect result.exit_code == 3 and read_file(variable_file) is none
+  })
+}
+
+test "a variable save that fails shows every line, and a second try saves just those"
+    with scenarios {
+  in_lab(() => {
+    set_disk_fault(:full)
+    process = start_command("--variable --readings 4")
+    process.type_text(failing_input())
+    expect becomes_true(5s, () => process.stderr().contains("Try again?"))
+    offered = process.stderr().lines().filter_map(line => {
+      if line.contains(",P-17,") { "{line}\n" } else { none }
+    })
+
+    scenarios.wait(1m)
+    set_disk_fault(:ok)
+    process.type_text("y\n")
+    expect process.wait_for_exit(5s) == 1
+    expect read_file(variable_file) == "{variable_header}\n{offered.join("")}"
+    expect variable_certified() == failing_lines
+  })
+}
+
+test "no other bench's lines come between those of a variable check" with scenarios {
+  in_lab(
+    () => scenarios.check_concurrent(
+      "--variable --readings 4",
+      "--variable --readings 4",
+      busy: ["busy"],
+      first_input: failing_input("P-1"),
+      second_input: variable_input("100 10", "{at_100} {at_10} y"),
+    )
+  )
+}
+
+test "a crash or a failing disk leaves no PASS for a variable pipette that failed" with scenarios {
+  in_lab(() => {
+    expect check_failing("P-1").exit_code == 1
+    before = read_file(variable_file) else panic("it was just saved")
+
+    var exit_code: Int? = none
+    simulate(() => { exit_code = check_failing().exit_code })
+    scenarios.power_loss()
+
+    after = scenarios.read_file_bytes(variable_file) else panic("it was saved before")
+    expect after.starts_with(before) and not after.contains("PASS")
+    if exit_code == 1 { expect variable_certified()[3..] == failing_lines }
+  })
+}
+
+// Its first and last volumes are within their limits.
+test "wherever a failed pipette's lines are cut, none says PASS or spoils the next" with scenarios {
+  in_lab(() => {
+    expect check_failing().exit_code == 1
+    whole = read_file(variable_file) else panic("it was just saved")
+
+    for size in variable_header.size..whole.size {
+      scenarios.write_file(variable_file, whole[..size])
+      input = variable_input("100 10", "{at_100} {at_10} y").replace("P-17", "P-2")
+      expect run_command("--variable --readings 4", input).exit_code == 0
+
+      expect read_file(variable_file)?.starts_with(whole[..size]) == true
+      passes = variable_rows().filter(cells => cells.any(cell => cell.contains("PASS")))
+      expect passes.map(cells => "{cells.size} {cells[1]}") == ["20 P-2", "20 P-2"]
+    }
+  })
+}

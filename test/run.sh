@@ -9,6 +9,17 @@ answers() {
   printf 'y\ny\n'
 }
 
+# Prints the answers for a variable check, given an ID, a nominal volume, its test volumes, a count
+# and a reading. Without a reading, each is as many mg as its test volume is µL.
+variable_answers() {
+  printf '%s\n' "$1" "$2" "$3" 21.5 1013 50
+  for volume in $3; do
+    for _ in $(seq 2 "$4"); do printf '%s\n' "${5:-$volume}" -0.01; done
+    printf '%s\n' "${5:-$volume}" y
+  done
+  echo y
+}
+
 # Runs a check with these options, saves what it prints in out and err, and checks its exit code.
 expect_exit() {
   expected_code=$1
@@ -71,6 +82,22 @@ done
 wait
 test "$(wc -l < lab.csv)" -eq 21
 test "$(grep -c '^[^,]*,P-17,100,.*,PASS$' lab.csv)" -eq 20
+
+# Five of the longest series: the largest masses for the smallest pipette, and the largest pipette.
+variable_answers P-17 1 '1 0.75 0.5 0.25 0.1' 100 100000 | expect_exit 1 --variable --readings 100
+expect_text out '      0.1  100316.9100  +100316810.000   0.000    OVER'
+variable_answers P-17 20000 '2000 5000 10000 15000 20000' 100 |
+  expect_exit 0 --variable --readings 100
+test "$(cut -d, -f20 variable-certificates.csv | uniq | paste -sd ' ')" = 'verdict FAIL PASS'
+
+# Twenty variable checks that finish together each keep their five lines together, in order.
+for id in $(seq 20); do
+  variable_answers "P-$id" 100 '100 75 50 25 10' 10 |
+    "$PROGRAM" --variable --certificates variable-lab.csv > /dev/null 2>&1 &
+done
+wait
+test "$(sed 1d variable-lab.csv | cut -d, -f1,2 | uniq | wc -l)" -eq 20
+test "$(sed 1d variable-lab.csv | cut -d, -f4 | tr -d '\n')" = "$(printf '12345%.0s' $(seq 20))"
 
 # This shell holds the file's lock until a save has given up, and then answers "Try again?".
 : > err  # An earlier check asked that too.
