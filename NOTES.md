@@ -43,6 +43,7 @@
   shown and the technician can try again.
 - The file is checked once, at the start, and not for whether it can be written. If its name is a
   link, its folder is the one that the link leads to. A name that ends in `/` counts as a folder.
+  If both kinds of check start on one empty file, the second to save does so under the wrong header.
 - A crash during a save can leave part of a line, which isn't repaired. In a new file that may be
   the header, and the file is then refused until it's emptied or removed.
 - Only a line whose 16th column is PASS or FAIL is a certificate. For a variable check that's the
