@@ -29,7 +29,7 @@
 - The errors are shown rounded away from zero, so one that looks within its limit is. An error
   exactly at its limit passes.
 - Volumes that are all 0 have a random error of 0.
-- No result is shown until the last series is closed, and nothing can be withdrawn from a closed one.
+- No result is shown until the last series is closed. Nothing can be withdrawn from a closed one.
 - The report and the certificate count each series' withdrawals, of readings and blanks together.
 - The test volumes and the conditions can't be changed once they're entered.
 - A yes-or-no question has no default. At the one about closing the series, `n` is the same as `w`.
