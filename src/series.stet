@@ -12,6 +12,9 @@ pub type Series {
   pub readonly readings: List<Reading?>,
   pub readonly blanks: List<Loss?>,
   pub readonly withdrawals: Size = 0,
+  // The positions of the readings and of the blanks that stand, in the order they were entered.
+  pub readonly reading_order: List<Size> = [],
+  pub readonly blank_order: List<Size> = [],
 } where 4 <= readings.size <= 100, blanks.size == readings.size - 1
 
 // The weighings of a complete series. Only `Series.close` makes one.
@@ -72,6 +75,7 @@ pub fn Series.record_reading(edit self, at: Size, mass: Reading) {
   }
 
   @readings[at] = mass
+  @reading_order.push(at)
 }
 
 pub fn Series.record_blank(edit self, at: Size, loss: Loss) {
@@ -83,7 +87,13 @@ pub fn Series.record_blank(edit self, at: Size, loss: Loss) {
   }
 
   @blanks[at] = loss
+  @blank_order.push(at)
 }
+
+// Returns the reading that was entered last, of those that haven't been withdrawn.
+pub fn Series.last_reading(self) -> Reading? { @readings[try @reading_order.last()] }
+
+pub fn Series.last_blank(self) -> Loss? { @blanks[try @blank_order.last()] }
 
 pub fn Series.is_weighed(self, slot: Slot) -> Bool {
   match slot {
@@ -106,8 +116,14 @@ pub fn Series.withdraw(edit self, slot: Slot) {
   }
 
   match slot {
-    :reading(at) => @readings[at] = none
-    :blank(at) => @blanks[at] = none
+    :reading(at) => {
+      @readings[at] = none
+      @reading_order.retain(other => other != at)
+    }
+    :blank(at) => {
+      @blanks[at] = none
+      @blank_order.retain(other => other != at)
+    }
   }
 
   @withdrawals += 1

@@ -42,3 +42,37 @@ test "a withdrawn weighing has to be made again" {
   expect series.weigh(9) == :reading(2)
   expect series.close() == Closed { readings: [1, 1, 9, 1], blanks: [8, 1, 1], withdrawals: 2 }
 }
+
+fn Series.last_masses(self) -> (Reading?, Loss?) { (@last_reading(), @last_blank()) }
+
+test "the last reading and the last blank go by when they were entered" {
+  var series = Series.new(4)
+  expect series.last_masses() == (none, none)
+  _ = series.weigh(1)
+  expect series.last_masses() == (1, none)
+  for mass in 2..=5 { _ = series.weigh(Reading(mass)) }
+  expect series.last_masses() == (5, 4)
+
+  series.withdraw(:reading(0))
+  series.withdraw(:blank(0))
+  expect series.last_masses() == (5, 4)
+  _ = series.weigh(6)
+  _ = series.weigh(7)
+  expect series.last_masses() == (6, 7)
+}
+
+test "a withdrawn weighing gives way to the one that was entered before it" {
+  var series = Series.new(4)
+  for mass in 1..=5 { _ = series.weigh(Reading(mass)) }
+  series.withdraw(:reading(0))
+  _ = series.weigh(6)
+
+  series.withdraw(:reading(2))
+  series.withdraw(:blank(1))
+  expect series.last_masses() == (6, 2)
+  series.withdraw(:reading(0))
+  series.withdraw(:blank(0))
+  expect series.last_masses() == (3, none)
+  series.withdraw(:reading(1))
+  expect series.last_masses() == (none, none)
+}
