@@ -41,3 +41,5 @@ pub fn blank(answer: Str, max_loss: Loss) -> Loss? {
 }
 
 pub fn is_withdrawal(answer: Str) -> Bool { answer.lower_ascii() is "w" | "withdraw" }
+
+pub fn is_repeat(answer: Str) -> Bool { answer.lower_ascii() is "s" | "same" }

@@ -46,3 +46,8 @@ test "a tenth of the nominal volume isn't rounded down" {
   expect test_volumes("1.0001 0.1", 1.0001) is none
   expect test_volumes("1.0001 0.1001", 1.0001) == [1.0001, 0.1001]
 }
+
+test "only s and same ask for a repeat, with or without capitals" {
+  expect is_repeat(each("s", "S", "same", "Same", "SAME", "sAmE"))
+  expect not is_repeat(each("", "ss", "sa", "sam", "sames", "s 1", "-s", "ſ", "w", "0"))
+}

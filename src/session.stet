@@ -116,12 +116,14 @@ const instructions = """
 
   Tare the balance before each weighing, and enter what it then shows.
   For a blank, dispense nothing and wait as long as a delivery takes.
+  To repeat your last reading, or at a blank your last blank, enter s.
   Enter w to withdraw a mistyped weighing.
 
   """
 
 const closing_question = "Close the series? (y, or w to withdraw a weighing)"
 const reading_hint = "Enter a mass from 0 to 100000, with at most 4 decimal places."
+const repeat_hint = "There's nothing to repeat."
 
 fn blank_hint(max_loss: Loss) -> Text {
   "Enter 0 or a loss of up to {short(max_loss)} mg, such as -0.02, with at most 4 decimal places."
@@ -212,6 +214,25 @@ fn question_for(series: Series, slot: Slot, kind: Kind, volume: TestVolume) -> T
   }
 }
 
+// Fills a slot with the last mass of its kind. Only the weighings that stand in this series can be
+// repeated, so neither a withdrawn mass nor another test volume's can get into a result.
+fn repeat_last(edit series: Series, slot: Slot) {
+  proved require series.next_slot() == slot
+
+  match slot {
+    :reading(at) => {
+      mass = series.last_reading() else return dialog.refuse(repeat_hint)
+      series.record_reading(at, mass)
+      dialog.say("Taken as {menu_line(slot, mass).detail}.")
+    }
+    :blank(at) => {
+      loss = series.last_blank() else return dialog.refuse(repeat_hint)
+      series.record_blank(at, loss)
+      dialog.say("Taken as {menu_line(slot, loss).detail}.")
+    }
+  }
+}
+
 // Asks once for a slot's mass. The slot stays empty if the answer is anything else.
 fn weigh(edit series: Series, slot: Slot, kind: Kind, volume: TestVolume) {
   proved require series.next_slot() == slot
@@ -220,6 +241,7 @@ fn weigh(edit series: Series, slot: Slot, kind: Kind, volume: TestVolume) {
 
   answer = dialog.ask(question_for(series, slot, kind, volume))
   if answers.is_withdrawal(answer) { return offer_withdrawal(edit series) }
+  if answers.is_repeat(answer) { return repeat_last(edit series, slot) }
 
   match slot {
     :reading(at) => {
