@@ -502,13 +502,14 @@ type Position = Int where 0 <= it <= 18
 type Request = w | withdraw | no
 
 // Without `fill`, few runs would get as far as the last readings.
-type Step = weigh(u8) | fill(u8) | withdraw(Position, Request) | mistype
+type Step = weigh(u8) | fill(u8) | repeat | withdraw(Position, Request) | mistype
 
-test "any run of weighings and withdrawals ends as a model says" (steps: List<Step>)
+test "any run of weighings, repeats and withdrawals ends as a model says" (steps: List<Step>)
     with scenarios {
   readings = each(4, 10)
   var row = List<Text?>.filled(2 * readings - 1, none), typed = List<Text>(), withdrawals = 0
-  for step in steps + [Step.fill(100)] {
+  var entered_at = List.filled(row.size, 0), repeated = List<F64>(), refused = List<Size>()
+  for now, step in steps + [Step.fill(100)] {
     match step {
       :weigh(mass) | :fill(mass) => for at in 0..row.size {
         if row[at] is not none { continue }
@@ -520,7 +521,24 @@ test "any run of weighings and withdrawals ends as a model says" (steps: List<St
 
         typed.push(answer)
         row[at] = answer
+        entered_at[at] = now * row.size + at
         if step is :weigh(_) { break }
+      }
+      :repeat => {
+        typed.push("s")
+        next = row.find_where(mass => mass is none)
+        alike = List.filled_by(row.size, at => at).filter(at => {
+          row[at] is not none and next.map(empty => empty % 2) == at % 2
+        })
+
+        (some(at), some(source)) = (next, alike.max_by(other => entered_at[other])) else {
+          refused.push(typed.size)
+          continue
+        }
+
+        row[at] = row[source]
+        entered_at[at] = now * row.size + at
+        repeated.push(number(row[at] else panic("it was just filled")))
       }
       :withdraw(position, request) => {
         at = position % row.size
@@ -530,15 +548,19 @@ test "any run of weighings and withdrawals ends as a model says" (steps: List<St
         row[at] = none
         withdrawals += 1
       }
-      :mistype => typed.push("oops")
+      :mistype => {
+        typed.push("oops")
+        refused.push(typed.size)
+      }
     }
   }
 
   kept = row.map(mass => mass else panic("the last step fills the row"))
   in_lab(() => {
     answers = "{setup} {typed.join(" ")} y y"
-    result = if answers.words().list().find("oops") is some(at) {
-      expect_stop_at(at + 1, check_row(readings, typed.join(" ")))
+    result = if refused.first() is some(count) {
+      line_number = "{setup} {typed[..count].join(" ")}".words().count()
+      expect_stop_at(line_number, check_row(readings, typed.join(" ")))
       type_plainly(lines(answers), readings)
     } else {
       check_row(readings, typed.join(" "))
@@ -546,6 +568,7 @@ test "any run of weighings and withdrawals ends as a model says" (steps: List<St
 
     expected = check_row(readings, kept.join(" "))
     expect result.exit_code == expected.exit_code and result.exit_code <= 1
+    expect taken(result).map(number) == repeated
     expect result.stdout
       == expected.stdout.replace("0 weighings", withdrawals.with_noun("weighing", "weighings"))
   })
@@ -1772,5 +1795,58 @@ test "s takes nothing from an earlier test volume" with scenarios {
     result = check_variable("100 10", "99.6 {blank} s s s s s y {answers} s s s s s y y")
     expect_variable_stop_at(line_number, result)
     expect result.stderr.contains("There's nothing to repeat.")
+  })
+}
+
+test "a mass that was repeated still stands once its source is withdrawn" with scenarios {
+  in_lab(() => {
+    result = check_row(4, "99.6 -0.02 s w r1 s s 99.7 s 99.9")
+    expect shown_rows(result.stdout).map(row => number(row[1])) == [99.6, 99.6, 99.7, 99.9]
+  })
+}
+
+test "a certificate is the same whether its masses were repeated or typed" with scenarios {
+  in_lab(() => {
+    expect check_row(4, "99.6 -0.02 99.6 -0.02 99.7 -0.03 99.7").exit_code == 0
+    typed = last_certificate()
+    expect check_row(4, "99.6 -0.02 s s 99.7 -0.03 s").exit_code == 0
+    expect certified().size == 3 and last_certificate() == typed
+  })
+}
+
+test "on a terminal, s passes over a refused answer, and picks nothing in the menu" with scenarios {
+  in_lab(() => {
+    process = start_on_terminal()
+    press(process, "s\r", "There's nothing to repeat.")
+    press(process, "99.6\r-0.02\r-99.8\r", "Enter a mass from 0 to 100000")
+    press(process, " Same \r", "Taken as 99.6 mg.")
+    press(process, "-2\r", "Enter 0 or a loss of up to 1 mg")
+    press(process, "s\r", "Taken as -0.02 mg.")
+    press(process, "w\r", "Blank 2: -0.02 mg")
+    press(process, "s\r", "")
+    scenarios.wait(1s)
+    press(process, "\u{1b}", "")
+    scenarios.wait(1s)
+    press(process, "s\rs\rs\ry\r", "Confirm the verdict PASS")
+    press(process, "y\r", "The certificate is saved")
+    expect process.wait_for_exit(5s) == 0
+    expect last_certificate().has("mean_ul=99.9357") and last_certificate().has("withdrawn=0")
+  })
+}
+
+test "at any other question, s is refused with that question's own hint" with scenarios {
+  word = each("s", "same")
+  (answers, hint) = each(
+    ("P-17", "Enter a number from 1 to 20000"),
+    ("P-17 100", "Enter a number from 0 to 40"),
+    ("P-17 100 21.5", "Enter a number from 600 to 1100"),
+    ("P-17 100 21.5 1013", "Enter a number from 0 to 100"),
+    ("{setup} 99.6 w", "Enter one of the codes"),
+    ("{setup} {at_100}", "Enter y or n."),
+  )
+  in_lab(() => {
+    result = check_four("{answers} {word}")
+    expect_stop_at(answers.words().count() + 1, result)
+    expect result.stderr.contains(hint)
   })
 }

@@ -90,6 +90,19 @@ variable_answers P-17 20000 '2000 5000 10000 15000 20000' 100 |
   expect_exit 0 --variable --readings 100
 test "$(cut -d, -f20 variable-certificates.csv | uniq | paste -sd ' ')" = 'verdict FAIL PASS'
 
+# The same largest masses, with all but each series' first reading and blank repeated by s.
+{
+  printf '%s\n' P-17 1 '1 0.75 0.5 0.25 0.1' 21.5 1013 50
+  for _ in $(seq 5); do
+    printf '%s\n' 100000 -0.01
+    for _ in $(seq 197); do echo s; done
+    echo y
+  done
+  echo y
+} | expect_exit 1 --variable --readings 100
+expect_text out '      0.1  100316.9100  +100316810.000   0.000    OVER'
+test "$(grep -c 'Taken as 100000 mg\.$' err) $(grep -c 'Taken as -0.01 mg\.$' err)" = '495 490'
+
 # Twenty variable checks that finish together each keep their five lines together, in order.
 for id in $(seq 20); do
   variable_answers "P-$id" 100 '100 75 50 25 10' 10 |
