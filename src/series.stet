@@ -16,6 +16,10 @@ pub type Series {
   pub readonly reading_order: List<Size> = [],
   pub readonly blank_order: List<Size> = [],
 } where 4 <= readings.size <= 100, blanks.size == readings.size - 1
+  claim every at in @reading_order { at < @readings.size and @readings[at] is not none }
+  claim every at in @blank_order { at < @blanks.size and @blanks[at] is not none }
+  claim every at in 0..@readings.size { @readings[at] is none or @reading_order.has(at) }
+  claim every at in 0..@blanks.size { @blanks[at] is none or @blank_order.has(at) }
 
 // The weighings of a complete series. Only `Series.close` makes one.
 pub type Closed {
@@ -74,6 +78,9 @@ pub fn Series.record_reading(edit self, at: Size, mass: Reading) {
     if i == at { @readings[i] == mass } else { @readings[i] == (old @readings)[i] }
   }
 
+  claim @reading_order == old @reading_order + [at] and @blank_order == old @blank_order
+  claim @last_reading() == mass
+
   @readings[at] = mass
   @reading_order.push(at)
 }
@@ -86,14 +93,27 @@ pub fn Series.record_blank(edit self, at: Size, loss: Loss) {
     if i == at { @blanks[i] == loss } else { @blanks[i] == (old @blanks)[i] }
   }
 
+  claim @blank_order == old @blank_order + [at] and @reading_order == old @reading_order
+  claim @last_blank() == loss
+
   @blanks[at] = loss
   @blank_order.push(at)
 }
 
 // Returns the reading that was entered last, of those that haven't been withdrawn.
-pub fn Series.last_reading(self) -> Reading? { @readings[try @reading_order.last()] }
+pub fn Series.last_reading(self) -> Reading? {
+  claim (result is none) == every reading in @readings { reading is none }
+  claim if @reading_order.last() is some(at) { result == @readings[at] }
 
-pub fn Series.last_blank(self) -> Loss? { @blanks[try @blank_order.last()] }
+  @readings[try @reading_order.last()]
+}
+
+pub fn Series.last_blank(self) -> Loss? {
+  claim (result is none) == every blank in @blanks { blank is none }
+  claim if @blank_order.last() is some(at) { result == @blanks[at] }
+
+  @blanks[try @blank_order.last()]
+}
 
 pub fn Series.is_weighed(self, slot: Slot) -> Bool {
   match slot {
@@ -114,6 +134,10 @@ pub fn Series.withdraw(edit self, slot: Slot) {
   claim every i in 0..@blanks.size {
     if slot == :blank(i) { @blanks[i] is none } else { @blanks[i] == (old @blanks)[i] }
   }
+
+  // The others keep the order that they were entered in.
+  claim @reading_order == (old @reading_order).filter(at => slot != :reading(at))
+  claim @blank_order == (old @blank_order).filter(at => slot != :blank(at))
 
   match slot {
     :reading(at) => {

@@ -18,7 +18,9 @@ pub spec fn has_reported_refusals() -> Bool {
       and answers.pressure never returned none
       and answers.humidity never returned none
       and answers.reading never returned none
-      and answers.blank never returned none)
+      and answers.blank never returned none
+      and Series.last_reading never returned none
+      and Series.last_blank never returned none)
 }
 
 fn ask_until_valid<T: Owned>(question: Str, hint: Str, parse: fn(Str) -> T?) -> T {
@@ -239,6 +241,18 @@ fn weigh(edit series: Series, slot: Slot, kind: Kind, volume: TestVolume) {
 
   claim series.readings.size == old series.readings.size
 
+  // An s fills the slot whenever there's a mass to repeat, and otherwise leaves it empty.
+  claim if succeeds {
+    every dialog.ask(_) returned answer {
+      if answers.is_repeat(answer) {
+        series.mass(slot) == match slot {
+          :reading(_) => (old series).last_reading()
+          :blank(_) => (old series).last_blank()
+        }
+      }
+    }
+  }
+
   answer = dialog.ask(question_for(series, slot, kind, volume))
   if answers.is_withdrawal(answer) { return offer_withdrawal(edit series) }
   if answers.is_repeat(answer) { return repeat_last(edit series, slot) }
@@ -265,6 +279,14 @@ spec fn is_empty_or_recorded(slot: Slot, mass: Milligrams?) -> Bool {
       i == at and mass == recorded
     }
   }
+}
+
+// The mass was recorded in that slot, and after every withdrawal from it.
+spec fn stands(slot: Slot, mass: Milligrams) -> Bool {
+  is_empty_or_recorded(slot, mass)
+    and after Series.withdraw(_, withdrawn) returned _ {
+      withdrawn != slot or is_empty_or_recorded(slot, mass)
+    }
 }
 
 // The series closes before any result is shown, so the verdict can't guide a withdrawal.
@@ -301,17 +323,39 @@ fn weigh_series(required: ReadingCount, kind: Kind, volume: TestVolume) -> Close
   }
 
   // What's recorded is the latest answer, and the question was about that slot and this volume.
-  // Blanks are held to this volume's own limit, and to no tighter one.
+  // Blanks are held to this volume's own limit, and to no tighter one. An s stands for the last
+  // mass of the same kind.
   claim before Series.record_reading(series, at, mass) {
     last dialog.ask(asked) returned answer
       and asked == question_for(series, :reading(at), kind, volume)
-      and answers.reading(answer) == mass
+      and if answers.is_repeat(answer) {
+        series.last_reading() == mass
+      } else {
+        answers.reading(answer) == mass
+      }
   }
 
   claim before Series.record_blank(series, at, loss) {
     last dialog.ask(asked) returned answer
       and asked == question_for(series, :blank(at), kind, volume)
-      and answers.blank(answer, assessment.max_loss(volume)) == loss
+      and if answers.is_repeat(answer) {
+        series.last_blank() == loss
+      } else {
+        answers.blank(answer, assessment.max_loss(volume)) == loss
+      }
+  }
+
+  // An s never takes a mass of the other kind, another series' mass or a withdrawn one.
+  claim before Series.record_reading(series, _, mass) {
+    last dialog.ask(_) returned answer
+      and (not answers.is_repeat(answer)
+        or (series.reading_order.last() is some(at) and stands(:reading(at), mass)))
+  }
+
+  claim before Series.record_blank(series, _, loss) {
+    last dialog.ask(_) returned answer
+      and (not answers.is_repeat(answer)
+        or (series.blank_order.last() is some(at) and stands(:blank(at), loss)))
   }
 
   var series = Series.new(required)
@@ -326,6 +370,14 @@ fn weigh_series(required: ReadingCount, kind: Kind, volume: TestVolume) -> Close
     }
 
     if series.next_slot() is some(slot) {
+      prove if series.reading_order.last() is some(at) {
+        series.mass(:reading(at)) is some(mass) and stands(:reading(at), mass)
+      }
+
+      prove if series.blank_order.last() is some(at) {
+        series.mass(:blank(at)) is some(loss) and stands(:blank(at), loss)
+      }
+
       weigh(edit series, slot, kind, volume)
       continue
     }
