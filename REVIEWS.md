@@ -65,3 +65,53 @@ answers are for `--readings 4`, one on each line, after `P-17 100 21.5 1013 50` 
    `-0.02`, which isn't accepted as a reading. A piped check stops with no FAIL on record, and the
    hint doesn't say to enter 0.
 8. **The limits haven't been compared with ISO 8655-2.** I had no copy of it either.
+
+## 2027-01-07, a second review, at 06f67fe
+
+One small bug, on a terminal that doesn't send UTF-8. I found no panic and no harm to a saved
+certificate. The program hasn't changed since the review above, so its bug and its gaps stand, and I
+didn't repeat its comparison with a model.
+
+### What I tried
+- The command line: about 40 odd options, file names and redirections, with closed and full streams.
+- Saves in which the sync, the lock or the cutting back fails, or a signal arrives (by
+  `strace -e inject`). While a save waits for the lock: Ctrl-C, typing ahead and replacing the file.
+- Terminals: Ctrl-Z and `fg`, signals, a lost terminal, resizing in the menu, sizes of 0 × 0 and
+  1 × 1, no `TERM`, keypad codes, CRLF for Enter, and Latin-1, Chinese and emoji in an ID.
+- The menu: 21 answers such as `n`, `2` and a mass, and withdrawing the same weighing twice.
+- Piped checks of both kinds with each line in turn dropped, doubled or swapped with the next. None
+  passed with changed figures. Also a byte order mark, UTF-16, exponents and invisible characters.
+- Certificate files with a quoted header, an extra column, or stray bytes at the end.
+
+### Bug: at a terminal, a line that isn't UTF-8 is accepted, and another ID is certified
+**Input.** Run `tmp/main --readings 4` on a terminal that sends Latin-1, and type the ID `P-Ä1`. In
+tmux, `send-keys -H 50 2d c4 31 0d` sends those bytes and Enter. Then type these, each with Enter:
+`100 21.5 1013 50 99.6 -0.02 99.8 -0.02 99.7 -0.02 99.9 y y`.
+
+**The right answer.** The ID is refused and asked for again. NOTES.md says that a line that isn't
+UTF-8 is a refused answer. With `TERM=dumb`, the same bytes do get `That isn't UTF-8 text.`
+
+**What it did.** It dropped the `Ä` with no hint, saved a PASS for `P-1`, which may be another
+pipette, and exited with 0. The screen and the report show `P-1` too, so a careful reader can catch
+it. Likewise `Müller-10µL` was taken as `Mller-10L`, and the reading `99·6` as 996. When the ID was
+pasted, it was saved as `P-�1`, with U+FFFD. IDs that were typed in UTF-8 were saved exactly.
+
+### For the owner to decide
+These follow on from the eight above. I don't count them as bugs, but each can hurt.
+
+9. **A slip in the conditions can't be corrected, and can pass a failing pipette.** With
+   `--readings 4`, `P-17 100 20 1013 35 98.8 -0.02 s s s s s y y` fails (-0.899%). With the
+   temperature and the humidity swapped, `35 1013 20`, it passes (-0.487%). The report's heading
+   shows them, but the only cure is to decline and enter every weighing again.
+10. **A save that's reported as failed can be in the file.** That takes a disk on which both the
+    write and its undoing fail. I made one with
+    `strace -f -e inject=fsync:error=EIO:when=1 -e inject=ftruncate:error=EROFS`. After `n` at
+    `Try again?`, the program said `stopped without saving a certificate` and exited with 3, but the
+    whole PASS line was in the file. After `y`, it was there twice. Should it say to check the file?
+11. **The menu's closest match can be another weighing.** At a terminal, with ten readings entered,
+    `w r1 w r1` withdraws Reading 1 and then Reading 10, since Reading 1 has left the menu. And `n`,
+    meant as "none", withdraws Blank 1. Each is announced with its mass, which can be typed again,
+    but the certificate counts the withdrawal. Should only an exact name or code be taken?
+12. **Rounding can pass a pipette that's just over its limit,** as README.md warns. With
+    `--readings 4`, `P-17 1 20 1013 50 0.9722 0 s s s s s y y` is certified at -2.500%, against
+    ±2.5%. Before the volumes are rounded, it's -2.503%.
