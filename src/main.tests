@@ -1798,13 +1798,6 @@ test "s takes nothing from an earlier test volume" with scenarios {
   })
 }
 
-test "a mass that was repeated still stands once its source is withdrawn" with scenarios {
-  in_lab(() => {
-    result = check_row(4, "99.6 -0.02 s w r1 s s 99.7 s 99.9")
-    expect shown_rows(result.stdout).map(row => number(row[1])) == [99.6, 99.6, 99.7, 99.9]
-  })
-}
-
 test "a certificate is the same whether its masses were repeated or typed" with scenarios {
   in_lab(() => {
     expect check_row(4, "99.6 -0.02 99.6 -0.02 99.7 -0.03 99.7").exit_code == 0
@@ -1848,5 +1841,105 @@ test "at any other question, s is refused with that question's own hint" with sc
     result = check_four("{answers} {word}")
     expect_stop_at(answers.words().count() + 1, result)
     expect result.stderr.contains(hint)
+  })
+}
+
+// These tests are of withdrawing a weighing that s has copied.
+
+// Returns each weighing that the technician was told is withdrawn, as in "Blank 2: -0.9".
+fn withdrawn(result: CommandResult) -> List<Text> {
+  result.stderr.lines().filter_map(line => {
+    words = (try line.strip_suffix(" mg is withdrawn.")).words().list()
+    words.last_items(3).join(" ")
+  })
+}
+
+test "a withdrawn slip doesn't pass a pipette through its copy" with scenarios {
+  in_lab(() => {
+    result = check_four("{setup} 98.6 -0.9 s s w b1 -0.09 s s s s y y")
+    expect result.exit_code == 1 and withdrawn(result) == ["Blank 1: -0.9", "Blank 2: -0.9"]
+    expect last_certificate().has("withdrawn=2")
+    expect result.stdout == """
+
+      Pipette P-17, 100 µL, at 21.5 °C, 1013 hPa and 50% humidity
+
+      Reading  Mass (mg)  Volume (µL)  Blank (mg)
+            1    98.6000      99.0027     -0.0900
+            2    98.6000      99.0027     -0.0900
+            3    98.6000      99.0027     -0.0900
+            4    98.6000      99.0027
+
+      Z factor           1.003169 µL/mg
+      Evaporation        0.0900 mg per reading
+      Withdrawn          2 weighings
+      Mean volume        99.0027 µL
+      Systematic error   -0.998%, OVER the limit of ±0.8%
+      Random error (CV)  0.000%, within the limit of 0.3%
+      Verdict            FAIL
+
+
+      """
+  })
+}
+
+test "s can't bring a withdrawn slip back from its copy" with scenarios {
+  in_lab(() => {
+    result = check_four("{setup} 98.6 -0.9 s s w b1 s s s s y y")
+    expect_stop_at(12, result)
+    expect result.stdout == "" and result.stderr.contains("There's nothing to repeat.")
+  })
+}
+
+test "a withdrawal takes the copies and their copies, and nothing else" with scenarios {
+  (answers, gone, in_full) = each(
+    // Reading 3 is a copy of a copy.
+    (
+      "99.9 -0.02 s s s s 99.7 w r1 99.6 99.8 s",
+      "Reading 1: 99.9, Reading 2: 99.9, Reading 3: 99.9",
+      "99.6 -0.02 99.8 -0.02 99.8 -0.02 99.7",
+    ),
+    // Reading 2's source stays, and so does the same mass that was typed.
+    (
+      "99.6 -0.02 s s s s 99.6 w r2 99.8 99.7",
+      "Reading 2: 99.6, Reading 3: 99.6",
+      "99.6 -0.02 99.8 -0.02 99.7 -0.02 99.6",
+    ),
+    // The copies are of other weighings with the same masses.
+    (
+      "99.6 -0.02 99.6 -0.02 s s 99.9 w r1 99.7 w b1 -0.03",
+      "Reading 1: 99.6, Blank 1: -0.02",
+      "99.7 -0.03 99.6 -0.02 99.6 -0.02 99.9",
+    ),
+    // Reading 1 becomes a copy of a later reading.
+    (
+      "9.96 -0.02 99.8 s 97.9 w r1 s w r3 99.6 99.7 s 99.9",
+      "Reading 1: 9.96, Reading 1: 97.9, Reading 3: 97.9",
+      "99.6 -0.02 99.8 -0.02 99.7 -0.02 99.9",
+    ),
+    // Reading 2 was a copy, but has been typed since.
+    (
+      "99.6 -0.02 s w r2 99.6 w r1 99.7 s 99.8 s 99.9",
+      "Reading 2: 99.6, Reading 1: 99.6",
+      "99.7 -0.02 99.6 -0.02 99.8 -0.02 99.9",
+    ),
+  )
+  in_lab(() => {
+    result = check_row(4, answers)
+    expect result.exit_code == 0 and withdrawn(result).join(", ") == gone
+    expect result.stdout
+      == check_row(4, in_full).stdout.replace("0 weighings", "{gone.count(":")} weighings")
+  })
+}
+
+test "a withdrawn slip doesn't pass a variable pipette through its copies" with scenarios {
+  in_lab(() => {
+    first = "99.6 -0.03 99.8 s 99.7 s 99.9 y"
+    result = check_variable("100 10", "{first} 9.1 -0.1 s s 9.12 s 9.08 n b1 -0.01 s s y y")
+    expect result.exit_code == 1
+    expect withdrawn(result) == ["Blank 1: -0.1", "Blank 2: -0.1", "Blank 3: -0.1"]
+    expect variable_rows().map(cells => (cells[10], cells[14])) == [("0", "0.097"), ("3", "-8.612")]
+
+    typed = check_variable("100 10", "{first} 9.1 -0.01 9.1 -0.01 9.12 -0.01 9.08 y y")
+    expect result.stdout.replace("3 weighings", "0 weighings") == typed.stdout
   })
 }
