@@ -507,8 +507,9 @@ type Step = weigh(u8) | fill(u8) | repeat | withdraw(Position, Request) | mistyp
 test "any run of weighings, repeats and withdrawals ends as a model says" (steps: List<Step>)
     with scenarios {
   readings = each(4, 10)
-  var row = List<Text?>.filled(2 * readings - 1, none), typed = List<Text>(), withdrawals = 0
+  var row = List<Text?>.filled(2 * readings - 1, none), typed = List<Text>(), gone = List<Text>()
   var entered_at = List.filled(row.size, 0), repeated = List<F64>(), refused = List<Size>()
+  var copied_from = List<Int?>.filled(row.size, none)
   for now, step in steps + [Step.fill(100)] {
     match step {
       :weigh(mass) | :fill(mass) => for at in 0..row.size {
@@ -521,6 +522,7 @@ test "any run of weighings, repeats and withdrawals ends as a model says" (steps
 
         typed.push(answer)
         row[at] = answer
+        copied_from[at] = none
         entered_at[at] = now * row.size + at
         if step is :weigh(_) { break }
       }
@@ -537,6 +539,7 @@ test "any run of weighings, repeats and withdrawals ends as a model says" (steps
         }
 
         row[at] = row[source]
+        copied_from[at] = source
         entered_at[at] = now * row.size + at
         repeated.push(number(row[at] else panic("it was just filled")))
       }
@@ -545,8 +548,21 @@ test "any run of weighings, repeats and withdrawals ends as a model says" (steps
         if row[at] is none { continue }
         word = if request is :no and row.any(mass => mass is none) { "w" } else { request.name }
         typed.push("{word} {code_at(at)}")
+        before = copy row
         row[at] = none
-        withdrawals += 1
+
+        // A copy goes once its source has gone. No chain of copies is longer than the row.
+        for _ in 0..row.size {
+          for other, origin in copied_from {
+            if origin is some(source) and row[source] is none { row[other] = none }
+          }
+        }
+
+        for other, entry in before {
+          if entry is some(mass) and row[other] is none {
+            gone.push("{name_at(other)}: {if number(mass) == 0.0 { 0.0 } else { number(mass) }}")
+          }
+        }
       }
       :mistype => {
         typed.push("oops")
@@ -568,9 +584,9 @@ test "any run of weighings, repeats and withdrawals ends as a model says" (steps
 
     expected = check_row(readings, kept.join(" "))
     expect result.exit_code == expected.exit_code and result.exit_code <= 1
-    expect taken(result).map(number) == repeated
+    expect taken(result).map(number) == repeated and withdrawn(result) == gone
     expect result.stdout
-      == expected.stdout.replace("0 weighings", withdrawals.with_noun("weighing", "weighings"))
+      == expected.stdout.replace("0 weighings", gone.size.with_noun("weighing", "weighings"))
   })
 }
 

@@ -15,11 +15,24 @@ pub type Series {
   // The positions of the readings and of the blanks that stand, in the order they were entered.
   pub readonly reading_order: List<Size> = [],
   pub readonly blank_order: List<Size> = [],
+  // For each copy, the weighings that its mass came through, from the typed one to its own source.
+  pub readonly sources: Map<Slot, List<Slot>> = Map(),
 } where 4 <= readings.size <= 100, blanks.size == readings.size - 1
   claim every at in @reading_order { at < @readings.size and @readings[at] is not none }
   claim every at in @blank_order { at < @blanks.size and @blanks[at] is not none }
   claim every at in 0..@readings.size { @readings[at] is none or @reading_order.has(at) }
   claim every at in 0..@blanks.size { @blanks[at] is none or @blank_order.has(at) }
+
+  // No copy outlives a weighing that its mass came from.
+  claim every slot, _ in @sources { @is_weighed(slot) }
+  claim every slot: Slot, source: Slot {
+    if @is_copy_of(slot, source) { @mass(source) == @mass(slot) }
+  }
+
+  // A copy of a copy is a copy of the first weighing too.
+  claim every third: Slot, second: Slot, first: Slot {
+    if @is_copy_of(third, second) and @is_copy_of(second, first) { @is_copy_of(third, first) }
+  }
 
 // The weighings of a complete series. Only `Series.close` makes one.
 pub type Closed {
@@ -42,7 +55,7 @@ pub spec fn Series.is_complete(self) -> Bool {
 }
 
 // Returns a slot's reading or loss, or none if it's empty or isn't in this series.
-pub spec fn Series.mass(self, slot: Slot) -> Milligrams? {
+pub fn Series.mass(self, slot: Slot) -> Milligrams? {
   match slot {
     :reading(at) => if at < @readings.size { @readings[at] } else { none }
     :blank(at) => if at < @blanks.size { @blanks[at] } else { none }
@@ -79,7 +92,7 @@ pub fn Series.record_reading(edit self, at: Size, mass: Reading) {
   }
 
   claim @reading_order == old @reading_order + [at] and @blank_order == old @blank_order
-  claim @last_reading() == mass
+  claim @last_reading() == mass and identical(@sources, old @sources)
 
   @readings[at] = mass
   @reading_order.push(at)
@@ -94,7 +107,7 @@ pub fn Series.record_blank(edit self, at: Size, loss: Loss) {
   }
 
   claim @blank_order == old @blank_order + [at] and @reading_order == old @reading_order
-  claim @last_blank() == loss
+  claim @last_blank() == loss and identical(@sources, old @sources)
 
   @blanks[at] = loss
   @blank_order.push(at)
@@ -113,6 +126,42 @@ pub fn Series.last_blank(self) -> Loss? {
   claim if @blank_order.last() is some(at) { result == @blanks[at] }
 
   @blanks[try @blank_order.last()]
+}
+
+// Returns the weighing of this slot's kind that was entered last, of those that stand.
+pub fn Series.last_like(self, slot: Slot) -> Slot? {
+  match slot {
+    :reading(_) => :reading(try @reading_order.last())
+    :blank(_) => :blank(try @blank_order.last())
+  }
+}
+
+// Fills a slot with a copy of the last weighing of its kind, and returns its mass. Returns none if
+// there's nothing to copy.
+pub fn Series.repeat(edit self, slot: Slot) -> Milligrams? {
+  require @next_slot() == slot
+
+  // It's a copy of that weighing and of that one's sources, and of nothing else.
+  claim every other: Slot {
+    @is_copy_of(slot, other)
+      == ((old self).last_like(slot) is some(source)
+        and (other == source or (old self).is_copy_of(source, other)))
+  }
+
+  source = try @last_like(slot)
+  mass = @mass(source) else panic("the last weighing stands")
+  match slot {
+    :reading(at) => @record_reading(at, mass)
+    :blank(at) => @record_blank(at, mass)
+  }
+
+  @sources[slot] = (@sources.get(source) else []) + [source]
+  mass
+}
+
+// Whether a weighing was copied from `source`, either directly or by way of other copies.
+pub fn Series.is_copy_of(self, slot: Slot, source: Slot) -> Bool {
+  @sources.get(slot) is some(sources) and sources.has(source)
 }
 
 pub fn Series.is_weighed(self, slot: Slot) -> Bool {
@@ -150,6 +199,7 @@ pub fn Series.withdraw(edit self, slot: Slot) {
     }
   }
 
+  _ = @sources.swap_remove(slot)
   @withdrawals += 1
 }
 

@@ -19,8 +19,7 @@ pub spec fn has_reported_refusals() -> Bool {
       and answers.humidity never returned none
       and answers.reading never returned none
       and answers.blank never returned none
-      and Series.last_reading never returned none
-      and Series.last_blank never returned none)
+      and Series.repeat never returned none)
 }
 
 fn ask_until_valid<T: Owned>(question: Str, hint: Str, parse: fn(Str) -> T?) -> T {
@@ -221,18 +220,8 @@ fn question_for(series: Series, slot: Slot, kind: Kind, volume: TestVolume) -> T
 fn repeat_last(edit series: Series, slot: Slot) {
   proved require series.next_slot() == slot
 
-  match slot {
-    :reading(at) => {
-      mass = series.last_reading() else return dialog.refuse(repeat_hint)
-      series.record_reading(at, mass)
-      dialog.say("Taken as {menu_line(slot, mass).detail}.")
-    }
-    :blank(at) => {
-      loss = series.last_blank() else return dialog.refuse(repeat_hint)
-      series.record_blank(at, loss)
-      dialog.say("Taken as {menu_line(slot, loss).detail}.")
-    }
-  }
+  mass = series.repeat(slot) else return dialog.refuse(repeat_hint)
+  dialog.say("Taken as {menu_line(slot, mass).detail}.")
 }
 
 // Asks once for a slot's mass. The slot stays empty if the answer is anything else.
