@@ -1,18 +1,10 @@
 # Notes
 
-## Open questions
-- What should `s` do if the last reading or blank was withdrawn? The ticket's "last that I entered"
-  would bring it back, against rule 3. For now `s` passes over it, as if it had never been entered,
-  and takes the last one that still stands. It could be refused instead.
-- Should `s` reach back to the previous test volume, at least for a blank? That's against rule 10,
-  and the blank could be over the new volume's limit (rule 7). For now it doesn't, so each series'
-  first reading and first blank have to be typed.
-
 ## Rules that must always hold
 1. A pipette passes only when both its systematic and its random error are within their limits,
    at every test volume if it's variable, and then it always passes.
 2. No verdict is given before the required number of valid readings, at every test volume.
-3. A withdrawn reading or blank never enters any result, even by `s`.
+3. A withdrawn reading or blank never enters any result, even by `s` or through a copy.
 4. Raising the evaporation correction, or any blank's loss, never lowers a computed volume.
 5. A certificate is saved only for a verdict that I confirmed, and it says what I was shown.
 6. Saving a certificate never harms the ones that are already in the file.
@@ -21,14 +13,17 @@
 9. A file that's refused is left exactly as it was, and I hear of it before I weigh anything.
 10. A weighing counts only for the volume that it was entered for.
 11. No saved line says PASS for a pipette that failed, even if the save is cut short.
-12. A mass that's taken by `s` counts exactly as that number would if I had typed it.
+12. A mass that's taken by `s` counts exactly as that number would if I had typed it, except that
+    it's withdrawn with the weighing that it was copied from.
 13. `s` never takes a reading for a blank, or a blank for a reading.
+14. A withdrawal takes only the weighing that I chose and its copies, and tells me of each.
 
 ## Other rules
 - An answer that's out of range, or has too many decimal places, is refused. It's never rounded, and
   a decimal comma isn't accepted.
 - A `w` with nothing to withdraw is a refused answer, and so is a line that isn't UTF-8.
-- Withdrawing a weighing leaves any that were repeated from it, and `s` can still repeat those.
+- A weighing and its copies are announced as withdrawn in the series' order, even where a copy comes
+  before its source.
 - The water is from 0 to 40 °C, the pressure from 600 to 1100 hPa and the humidity from 0 to 100%,
   each with up to 2 decimal places. A mass is at most 100 g, with up to 4 decimal places in mg.
 - Test volumes are compared as numbers, so `50` and `50.0` are the same one. Several spaces may

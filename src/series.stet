@@ -6,6 +6,9 @@ pub type ReadingCount = Int where 4 <= it <= 100
 // A weighing's place in the series, counting from 0. Blank 0 comes after reading 0.
 pub type Slot = reading(Size) | blank(Size)
 
+// The mass is a reading, or a blank's loss.
+pub data Weighing { slot: Slot, mass: Milligrams } where mass >= 0
+
 // A slot is empty until it's weighed, and again once it's withdrawn. A withdrawn mass isn't kept,
 // so no result can use it.
 pub type Series {
@@ -171,36 +174,83 @@ pub fn Series.is_weighed(self, slot: Slot) -> Bool {
   }
 }
 
-pub fn Series.withdraw(edit self, slot: Slot) {
-  require @is_weighed(slot)
-
-  // That slot is emptied, and no other changes.
-  claim @readings.size == old @readings.size and @withdrawals == old @withdrawals + 1
-  claim every i in 0..@readings.size {
-    if slot == :reading(i) { @readings[i] is none } else { @readings[i] == (old @readings)[i] }
+// Returns the weighings that stand, in the order of their slots.
+pub fn Series.weighings(self) -> List<Weighing> {
+  claim every weighing in result { @mass(weighing.slot) == weighing.mass }
+  claim every slot: Slot {
+    if @is_weighed(slot) { result.any(weighing => weighing.slot == slot) }
   }
 
-  claim every i in 0..@blanks.size {
-    if slot == :blank(i) { @blanks[i] is none } else { @blanks[i] == (old @blanks)[i] }
+  var found = List<Weighing>()
+  for at, reading in @readings {
+    invariant every i in 0..at {
+      @readings[i] is none or found.any(weighing => weighing.slot == :reading(i))
+    }
+
+    invariant every i in 0..min(at, @blanks.size) {
+      @blanks[i] is none or found.any(weighing => weighing.slot == :blank(i))
+    }
+
+    if reading is some(mass) { found.push(Weighing { slot: :reading(at), mass }) }
+    if at < @blanks.size and @blanks[at] is some(mass) {
+      found.push(Weighing { slot: :blank(at), mass })
+    }
+  }
+
+  found
+}
+
+// Withdraws a weighing and all of its copies, and returns them in the order of their slots.
+pub fn Series.withdraw(edit self, chosen: Slot) -> List<Weighing> {
+  require @is_weighed(chosen)
+
+  // Their slots are emptied, and no other changes.
+  claim @readings.size == old @readings.size and @withdrawals == old @withdrawals + result.size
+  claim every slot: Slot {
+    if slot == chosen or (old self).is_copy_of(slot, chosen) {
+      @mass(slot) is none and result.any(gone => gone.slot == slot)
+    } else {
+      @mass(slot) == (old self).mass(slot) and @sources.get(slot) == (old @sources).get(slot)
+    }
+  }
+
+  claim every gone in result {
+    (old self).mass(gone.slot) == gone.mass and @mass(gone.slot) is none
   }
 
   // The others keep the order that they were entered in.
-  claim @reading_order == (old @reading_order).filter(at => slot != :reading(at))
-  claim @blank_order == (old @blank_order).filter(at => slot != :blank(at))
+  claim @reading_order == (old @reading_order).filter(at => @readings[at] is not none)
+  claim @blank_order == (old @blank_order).filter(at => @blanks[at] is not none)
 
-  match slot {
-    :reading(at) => {
-      @readings[at] = none
-      @reading_order.retain(other => other != at)
+  going = @weighings().filter(each => each.slot == chosen or @is_copy_of(each.slot, chosen))
+  for index, weighing in going {
+    invariant @readings.size == old @readings.size and @withdrawals == old @withdrawals + index
+    invariant every i in 0..@readings.size {
+      @readings[i]
+        == if going[..index].any(gone => gone.slot == :reading(i)) {
+          none
+        } else {
+          (old @readings)[i]
+        }
     }
-    :blank(at) => {
-      @blanks[at] = none
-      @blank_order.retain(other => other != at)
+
+    invariant every i in 0..@blanks.size {
+      @blanks[i]
+        == if going[..index].any(gone => gone.slot == :blank(i)) { none } else { (old @blanks)[i] }
     }
+
+    match weighing.slot {
+      :reading(at) => @readings[at] = none
+      :blank(at) => @blanks[at] = none
+    }
+
+    @withdrawals += 1
   }
 
-  _ = @sources.swap_remove(slot)
-  @withdrawals += 1
+  @reading_order.retain(at => @readings[at] is not none)
+  @blank_order.retain(at => @blanks[at] is not none)
+  @sources.retain((slot, sources) => slot != chosen and not sources.has(chosen))
+  going
 }
 
 // Returns none while any slot is empty.
@@ -230,6 +280,6 @@ pub fn withdrawal_leaves_no_trace(before: Series, at: Size, mistyped: Reading) -
 
   var after = copy before
   after.record_reading(at, mistyped)
-  after.withdraw(:reading(at))
+  _ = after.withdraw(:reading(at))
   after.readings == before.readings and after.blanks == before.blanks
 }

@@ -33,8 +33,8 @@ test "readings and blanks alternate, and the series closes only after the last" 
 test "a withdrawn weighing has to be made again" {
   var series = Series.new(4)
   for _ in 0..7 { _ = series.weigh(1) }
-  series.withdraw(:reading(2))
-  series.withdraw(:blank(0))
+  _ = series.withdraw(:reading(2))
+  _ = series.withdraw(:blank(0))
 
   expect series.close() is none
   expect series.weigh(8) == :blank(0)
@@ -53,8 +53,8 @@ test "the last reading and the last blank go by when they were entered" {
   for mass in 2..=5 { _ = series.weigh(Reading(mass)) }
   expect series.last_masses() == (5, 4)
 
-  series.withdraw(:reading(0))
-  series.withdraw(:blank(0))
+  _ = series.withdraw(:reading(0))
+  _ = series.withdraw(:blank(0))
   expect series.last_masses() == (5, 4)
   _ = series.weigh(6)
   _ = series.weigh(7)
@@ -64,15 +64,15 @@ test "the last reading and the last blank go by when they were entered" {
 test "a withdrawn weighing gives way to the one that was entered before it" {
   var series = Series.new(4)
   for mass in 1..=5 { _ = series.weigh(Reading(mass)) }
-  series.withdraw(:reading(0))
+  _ = series.withdraw(:reading(0))
   _ = series.weigh(6)
 
-  series.withdraw(:reading(2))
-  series.withdraw(:blank(1))
+  _ = series.withdraw(:reading(2))
+  _ = series.withdraw(:blank(1))
   expect series.last_masses() == (6, 2)
-  series.withdraw(:reading(0))
-  series.withdraw(:blank(0))
+  _ = series.withdraw(:reading(0))
+  _ = series.withdraw(:blank(0))
   expect series.last_masses() == (3, none)
-  series.withdraw(:reading(1))
+  _ = series.withdraw(:reading(1))
   expect series.last_masses() == (none, none)
 }

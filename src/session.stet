@@ -5,7 +5,7 @@ import ./assessment { Assessment, Check, Kind, Setup }
 import ./conversion { Conditions, Loss, Milligrams }
 import ./dialog { Choice }
 import ./report { short }
-import ./series { Closed, ReadingCount, Series, Slot }
+import ./series { Closed, ReadingCount, Series, Slot, Weighing }
 
 // Every answer so far has been accepted, or else `dialog.refuse` has been called.
 pub spec fn has_reported_refusals() -> Bool {
@@ -130,10 +130,9 @@ fn blank_hint(max_loss: Loss) -> Text {
   "Enter 0 or a loss of up to {short(max_loss)} mg, such as -0.02, with at most 4 decimal places."
 }
 
-fn menu_line(slot: Slot, mass: Milligrams) -> Choice {
-  proved require mass >= 0
-
-  match slot {
+fn menu_line(weighing: Weighing) -> Choice {
+  mass = weighing.mass
+  match weighing.slot {
     :reading(at) => Choice {
       key: "r{at + 1}",
       name: "Reading {at + 1}",
@@ -143,54 +142,53 @@ fn menu_line(slot: Slot, mass: Milligrams) -> Choice {
   }
 }
 
-// Returns the weighings so far, in the order of their slots, each with its line in the menu.
-fn withdrawable(series: Series) -> List<(Slot, Choice)> {
-  claim every (slot, line) in result {
-    series.mass(slot) is some(mass) and line == menu_line(slot, mass)
-  }
+fn announce_withdrawal(gone: Weighing) { dialog.say("{menu_line(gone).label()} is withdrawn.") }
 
+// Withdraws a weighing and its copies.
+fn withdraw(edit series: Series, chosen: Slot) {
+  proved require series.is_weighed(chosen)
+
+  // The technician is told of each weighing that goes, and of no other. Each is counted.
+  claim series.withdrawals == old series.withdrawals + announce_withdrawal.calls.size
+  claim before announce_withdrawal(gone) { last Series.withdraw returned going and going.has(gone) }
+
+  claim every announce_withdrawal(gone) returned _ { series.mass(gone.slot) is none }
   claim every slot: Slot {
-    if series.mass(slot) is not none { result.any(entry => entry.0 == slot) }
+    series.mass(slot) == (old series).mass(slot)
+      or any announce_withdrawal(gone) returned _ { gone.slot == slot }
   }
 
-  var entries = List<(Slot, Choice)>()
-  for at, reading in series.readings {
-    invariant every i in 0..at {
-      series.readings[i] is none or entries.any(entry => entry.0 == :reading(i))
-    }
+  going = series.withdraw(chosen)
+  for at, weighing in going {
+    invariant announce_withdrawal.calls.size == at
+    invariant every announce_withdrawal(gone) returned _ { going.has(gone) }
+    invariant every i in 0..at { announce_withdrawal(going[i]) returned _ }
 
-    invariant every i in 0..min(at, series.blanks.size) {
-      series.blanks[i] is none or entries.any(entry => entry.0 == :blank(i))
-    }
-
-    if reading is some(mass) { entries.push((:reading(at), menu_line(:reading(at), mass))) }
-    if at < series.blanks.size and series.blanks[at] is some(loss) {
-      entries.push((:blank(at), menu_line(:blank(at), loss)))
-    }
+    announce_withdrawal(weighing)
   }
-
-  entries
 }
 
 fn offer_withdrawal(edit series: Series) {
   claim series.readings.size == old series.readings.size
 
-  // Only the weighing on the line that was picked is withdrawn.
+  // The weighing that's chosen is the one on the line that was picked.
   claim before Series.withdraw(_, slot) {
     (old series).mass(slot) is some(mass)
       and last dialog.choose(_, lines) returned some(picked)
       and picked < lines.size
-      and lines[picked] == menu_line(slot, mass)
+      and lines[picked] == menu_line(Weighing { slot, mass })
   }
 
-  // A pick always withdraws, and no other weighing changes.
+  // A pick always withdraws that weighing and its copies, and no other weighing changes.
   claim if succeeds {
     Series.withdraw.calls.size == if dialog.choose returned some(_) { 1 } else { 0 }
   }
 
   claim if succeeds {
     every slot: Slot {
-      if Series.withdraw(_, slot) returned _ {
+      if any Series.withdraw(_, chosen) returned _ {
+        slot == chosen or (old series).is_copy_of(slot, chosen)
+      } {
         series.mass(slot) is none
       } else {
         series.mass(slot) == (old series).mass(slot)
@@ -198,13 +196,11 @@ fn offer_withdrawal(edit series: Series) {
     }
   }
 
-  entries = withdrawable(series)
-  if entries.is_empty() { return dialog.refuse("There's nothing to withdraw yet.") }
+  weighings = series.weighings()
+  if weighings.is_empty() { return dialog.refuse("There's nothing to withdraw yet.") }
 
-  chosen = dialog.choose("Withdraw which weighing?", entries.map(entry => entry.1)) else return
-  (slot, choice) = entries[chosen]
-  series.withdraw(slot)
-  dialog.say("{choice.label()} is withdrawn.")
+  picked = dialog.choose("Withdraw which weighing?", weighings.map(menu_line)) else return
+  withdraw(edit series, weighings[picked].slot)
 }
 
 fn question_for(series: Series, slot: Slot, kind: Kind, volume: TestVolume) -> Text {
@@ -221,7 +217,7 @@ fn repeat_last(edit series: Series, slot: Slot) {
   proved require series.next_slot() == slot
 
   mass = series.repeat(slot) else return dialog.refuse(repeat_hint)
-  dialog.say("Taken as {menu_line(slot, mass).detail}.")
+  dialog.say("Taken as {menu_line(Weighing { slot, mass }).detail}.")
 }
 
 // Asks once for a slot's mass. The slot stays empty if the answer is anything else.
@@ -238,6 +234,17 @@ fn weigh(edit series: Series, slot: Slot, kind: Kind, volume: TestVolume) {
           :reading(_) => (old series).last_reading()
           :blank(_) => (old series).last_blank()
         }
+      }
+    }
+  }
+
+  // It makes a copy of the last such weighing, and a mass that's typed is a copy of nothing.
+  claim if succeeds {
+    every dialog.ask(_) returned answer {
+      if answers.is_repeat(answer) {
+        (old series).last_like(slot) is not some(source) or series.is_copy_of(slot, source)
+      } else {
+        not series.sources.has(slot)
       }
     }
   }
@@ -272,10 +279,9 @@ spec fn is_empty_or_recorded(slot: Slot, mass: Milligrams?) -> Bool {
 
 // The mass was recorded in that slot, and after every withdrawal from it.
 spec fn stands(slot: Slot, mass: Milligrams) -> Bool {
-  is_empty_or_recorded(slot, mass)
-    and after Series.withdraw(_, withdrawn) returned _ {
-      withdrawn != slot or is_empty_or_recorded(slot, mass)
-    }
+  is_empty_or_recorded(slot, mass) and after announce_withdrawal(gone) returned _ {
+    gone.slot != slot or is_empty_or_recorded(slot, mass)
+  }
 }
 
 // The series closes before any result is shown, so the verdict can't guide a withdrawal.
@@ -287,7 +293,7 @@ fn weigh_series(required: ReadingCount, kind: Kind, volume: TestVolume) -> Close
 
   claim if succeeds { has_reported_refusals() }
   claim if succeeds { dialog.has_skipped_no_line() }
-  claim if succeeds { result.withdrawals == Series.withdraw.calls.size }
+  claim if succeeds { result.withdrawals == announce_withdrawal.calls.size }
   claim if succeeds {
     last dialog.ask(asked) returned answer
       and asked == closing_question
@@ -308,7 +314,9 @@ fn weigh_series(required: ReadingCount, kind: Kind, volume: TestVolume) -> Close
   }
 
   claim if succeeds {
-    after Series.withdraw(_, slot) returned _ { is_empty_or_recorded(slot, result.mass(slot)) }
+    after announce_withdrawal(gone) returned _ {
+      is_empty_or_recorded(gone.slot, result.mass(gone.slot))
+    }
   }
 
   // What's recorded is the latest answer, and the question was about that slot and this volume.
@@ -352,10 +360,10 @@ fn weigh_series(required: ReadingCount, kind: Kind, volume: TestVolume) -> Close
     invariant every blank in series.blanks { (blank else 0) <= assessment.max_loss(volume) }
     invariant has_reported_refusals()
     invariant dialog.has_skipped_no_line()
-    invariant series.withdrawals == Series.withdraw.calls.size
+    invariant series.withdrawals == announce_withdrawal.calls.size
     invariant every slot: Slot { is_empty_or_recorded(slot, series.mass(slot)) }
-    invariant after Series.withdraw(_, slot) returned _ {
-      is_empty_or_recorded(slot, series.mass(slot))
+    invariant after announce_withdrawal(gone) returned _ {
+      is_empty_or_recorded(gone.slot, series.mass(gone.slot))
     }
 
     if series.next_slot() is some(slot) {

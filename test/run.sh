@@ -103,6 +103,21 @@ test "$(cut -d, -f20 variable-certificates.csv | uniq | paste -sd ' ')" = 'verdi
 expect_text out '      0.1  100316.9100  +100316810.000   0.000    OVER'
 test "$(grep -c 'Taken as 100000 mg\.$' err) $(grep -c 'Taken as -0.01 mg\.$' err)" = '495 490'
 
+# The longest chains of copies, each withdrawn by its first weighing and entered again.
+{
+  printf '%s\n' P-17 100 '100 75 50 25 10' 21.5 1013 50
+  for volume in 100 75 50 25 10; do
+    printf '%s\n' 1 -0.1
+    yes s | head -197
+    printf '%s\n' w r1 w b1 "$volume" -0.01
+    yes s | head -197
+    echo y
+  done
+  echo y
+} | expect_exit 0 --variable --readings 100 --certificates copies.csv
+test "$(grep -c ' mg is withdrawn\.$' err)" -eq 995
+test "$(cut -d, -f11 copies.csv | uniq | paste -sd ' ')" = 'withdrawn 199'
+
 # Twenty variable checks that finish together each keep their five lines together, in order.
 for id in $(seq 20); do
   variable_answers "P-$id" 100 '100 75 50 25 10' 10 |
