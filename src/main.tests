@@ -7,6 +7,7 @@ import server/scenarios {
   CommandResult, HostProcess, becomes_true, read_file, run_command, set_disk_fault, start_command,
 }
 import ./accuracy { Nominal, TestVolume }
+import ./assessment { Kind }
 import ./conversion { Conditions, Microliters }
 import ./report
 import ./samples { assess, assess_each, good_at_100, high_at_30 }
@@ -682,7 +683,7 @@ test "a name that can't be a file of certificates is refused" with scenarios {
     ("missing/", "it's a folder"),
     ("lab/missing/a.csv", "its folder can't be opened"),
     ("lab/notes.txt/a.csv", "its folder can't be opened"),
-    ("share.csv", "its folder can't be opened"),
+    ("share.csv", "its folder can't be opened: no such file or folder"),
     ("lab/private.csv", "denied"),
     ("lab/private-empty.csv", "denied"),
   )
@@ -1957,5 +1958,56 @@ test "a withdrawn slip doesn't pass a variable pipette through its copies" with 
 
     typed = check_variable("100 10", "{first} 9.1 -0.01 9.1 -0.01 9.12 -0.01 9.08 y y")
     expect result.stdout.replace("3 weighings", "0 weighings") == typed.stdout
+  })
+}
+
+// These tests are of a file that changes during a check.
+
+// Answers everything up to the question about the verdict, which is a FAIL.
+fn start_failing(kind: Kind) -> HostProcess {
+  (option, input) = match kind {
+    :fixed => ("", lines("{setup} {low_series}"))
+    :variable => ("--variable", failing_input())
+  }
+
+  process = start_command("--readings 4 --certificates lab.csv {option}")
+  process.type_text(input.trim_suffix("y\n"))
+  expect becomes_true(5s, () => process.stderr().contains("Confirm the verdict FAIL"))
+  process
+}
+
+// Expects that each of two tries is refused, with the reason and the lines, and changes nothing.
+fn expect_refused_saves(process: HostProcess) {
+  before = scenarios.read_file_bytes("lab.csv")
+  process.type_text("y\ny\n")
+  expect becomes_true(5s, () => process.stderr().count("Try again?") == 2)
+  expect process.stderr().count("couldn't be saved: \"lab.csv\": {wrong_header}\n2") == 2
+  expect scenarios.read_file_bytes("lab.csv") == before
+}
+
+test "if both kinds of check start on one new file, the second to save is refused" with scenarios {
+  (first_kind, second_kind): (Kind, Kind) = each((:fixed, :variable), (:variable, :fixed))
+  in_lab(() => {
+    first = start_failing(first_kind)
+    second = start_failing(second_kind)
+    first.type_text("y\n")
+    expect first.wait_for_exit(5s) == 1
+
+    expect_refused_saves(second)
+    second.type_text("n\n")
+    expect second.wait_for_exit(5s) == 3
+  })
+}
+
+test "a file that's replaced during a check is refused until it's put right" with scenarios {
+  in_lab(() => {
+    process = start_failing(:fixed)
+    scenarios.write_file("lab.csv", "item,count\ntips,960\n")
+    expect_refused_saves(process)
+
+    scenarios.write_file("lab.csv", "{header}\n")
+    process.type_text("y\n")
+    expect process.wait_for_exit(5s) == 1
+    expect certified("lab.csv") == ["pipette verdict", "P-17 FAIL"]
   })
 }

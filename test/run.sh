@@ -58,8 +58,11 @@ expect_text err 'no such file or folder'
 test ! -s out
 
 ln -s missing/lab.csv link.csv
-answers 100 10 99.7 -0.02 | expect_exit 3 --certificates link.csv
-expect_text err "its folder can't be opened"
+ln -s link.csv chain.csv
+for file in link.csv chain.csv; do
+  answers 100 10 99.7 -0.02 | expect_exit 3 --certificates "$file"
+  expect_text err "its folder can't be opened: no such file or folder"
+done
 
 # A device or a named pipe isn't read, so neither is refused or holds up the first question.
 mkfifo pipe.csv
