@@ -1,6 +1,7 @@
 // These tests run the real main on a simulated machine.
 import file_details
 import io
+import sim
 import time
 import extra/tui
 import server/scenarios {
@@ -638,14 +639,14 @@ const header = "time,pipette,nominal_ul,temperature_c,pressure_hpa,humidity_perc
 // What may have happened to a file's header.
 type Damage = intact | cut(u8) | changed(at: u8, to: u8) | longer(u8) | utf16 | replaced(List<u8>)
 
-fn Damage.header(self) -> List<u8> {
-  var bytes = copy header.bytes
+fn Damage.header(self, intact: Str = header) -> List<u8> {
+  var bytes = copy intact.bytes
   match self {
     :intact => {}
     :cut(size) => bytes.truncate(size)
     :changed(at, to) => bytes[Int(at) % bytes.size] = to
     :longer(byte) => bytes.push(byte)
-    :utf16 => bytes = concat([[0xff, 0xfe], header.bytes.flat_map(byte => [byte, 0])])
+    :utf16 => bytes = concat([[0xff, 0xfe], intact.bytes.flat_map(byte => [byte, 0])])
     :replaced(other) => bytes = other
   }
 
@@ -1963,14 +1964,29 @@ test "a withdrawn slip doesn't pass a variable pipette through its copies" with 
 
 // These tests are of a file that changes during a check.
 
-// Answers everything up to the question about the verdict, which is a FAIL.
-fn start_failing(kind: Kind) -> HostProcess {
-  (option, input) = match kind {
-    :fixed => ("", lines("{setup} {low_series}"))
-    :variable => ("--variable", failing_input())
-  }
+table header_of(kind: Kind) -> Str {
+  :fixed    => header
+  :variable => variable_header
+}
 
-  process = start_command("--readings 4 --certificates lab.csv {option}")
+// Returns the options and the input of a check that ends in a FAIL, for lab.csv.
+fn failing_check(kind: Kind) -> (Text, Text) {
+  options = "--readings 4 --certificates lab.csv"
+  match kind {
+    :fixed => (options, lines("{setup} {low_series}"))
+    :variable => ("{options} --variable", failing_input())
+  }
+}
+
+fn run_failing(kind: Kind) -> CommandResult {
+  (options, input) = failing_check(kind)
+  run_command(options, input)
+}
+
+// Answers everything up to the question about the verdict.
+fn start_failing(kind: Kind) -> HostProcess {
+  (options, input) = failing_check(kind)
+  process = start_command(options)
   process.type_text(input.trim_suffix("y\n"))
   expect becomes_true(5s, () => process.stderr().contains("Confirm the verdict FAIL"))
   process
@@ -2009,5 +2025,69 @@ test "a file that's replaced during a check is refused until it's put right" wit
     process.type_text("y\n")
     expect process.wait_for_exit(5s) == 1
     expect certified("lab.csv") == ["pipette verdict", "P-17 FAIL"]
+  })
+}
+
+test "a save refuses just the files that would be refused at the start" (
+  kind: Kind,
+  found: Kind,
+  damage: Damage,
+  has_mark: Bool,
+) with scenarios {
+  mark = if has_mark { "\u{feff}" } else { "" }
+  contents = concat([mark, damage.header(header_of(found)), each("", "\n", "\r\nP-1,")])
+  in_lab(() => {
+    process = start_failing(kind)
+    scenarios.write_file("lab.csv", contents)
+    if run_failing(kind).exit_code == 3 { return expect_refused_saves(process) }
+
+    expected = read_file("lab.csv") else panic("it was just saved")
+    scenarios.write_file("lab.csv", contents)
+    process.type_text("y\n")
+    expect process.wait_for_exit(5s) == 1
+    expect read_file("lab.csv")?.lines().size == expected.lines().size
+  })
+}
+
+// Expects that the file has nothing but whole certificates of one kind, under their own header.
+fn expect_only(kind: Kind) {
+  saved = read_file("lab.csv") else panic("it was just saved")
+  rows = saved.lines()
+  expect rows[0] == header_of(kind) and rows.size == if kind == :fixed { 2 } else { 4 }
+  expect rows[1..].all(row => row.count(",") == rows[0].count(",") and row.ends_with(",FAIL"))
+}
+
+const last_file_operation = 40
+
+test "whenever the other kind saves, only one of the two gets the file" with scenarios {
+  (kind, other): (Kind, Kind) = each((:fixed, :variable), (:variable, :fixed))
+  operation = each(1..=last_file_operation)
+  in_lab(() => {
+    (first, second) =
+      sim.pause_at_file_operation(operation, 1m, () => run_failing(kind), _ => run_failing(other))
+    if operation == last_file_operation { expect second is none }
+
+    other_code = second?.exit_code else 3
+    expect (first.exit_code, other_code) is (1, 3) | (3, 1)
+    expect_only(if first.exit_code == 1 { kind } else { other })
+  })
+}
+
+test "whenever another CSV takes the file's place, it's left untouched" with scenarios {
+  stock = "item,count\ntips,960\n"
+  is_new = each(true, false)
+  operation = each(1..=last_file_operation)
+  in_lab(() => {
+    scenarios.write_file("stock.csv", stock)
+    if not is_new { expect run_failing(:fixed).exit_code == 1 }
+
+    (_, replaced) = sim.pause_at_file_operation(
+      operation,
+      1m,
+      () => run_failing(:fixed),
+      _ => scenarios.main_host().run_function(() => io.rename("stock.csv", "lab.csv")),
+    )
+    if operation == last_file_operation { expect replaced is none }
+    if replaced is not none { expect read_file("lab.csv") == stock }
   })
 }
