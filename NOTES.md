@@ -10,13 +10,15 @@
 6. Saving a certificate never harms the ones that are already in the file.
 7. No blank over its limit enters a result, so a pipette that delivers nothing always fails.
 8. A piped check that had an answer refused saves no certificate.
-9. A file that's refused is left exactly as it was, and I hear of it before I weigh anything.
+9. A file that's refused is left exactly as it was. If it's wrong from the start, I hear of it before
+   I weigh anything.
 10. A weighing counts only for the volume that it was entered for.
 11. No saved line says PASS for a pipette that failed, even if the save is cut short.
 12. A mass that's taken by `s` counts exactly as that number would if I had typed it, except that
     it's withdrawn with the weighing that it was copied from.
 13. `s` never takes a reading for a blank, or a blank for a reading.
 14. A withdrawal takes only the weighing that I chose and its copies, and tells me of each.
+15. No certificate is ever added under a header that isn't its own kind's.
 
 ## Other rules
 - An answer that's out of range, or has too many decimal places, is refused. It's never rounded, and
@@ -47,9 +49,12 @@
 - A certificate's time is when the verdict was confirmed, in UTC.
 - If a save fails, or the file stays locked for ten seconds, all of the certificate's lines are
   shown and the technician can try again.
-- The file is checked once, at the start, and not for whether it can be written. If its name is a
-  link, its folder is the one that the link leads to. A name that ends in `/` counts as a folder.
-  If both kinds of check start on one empty file, the second to save does so under the wrong header.
+- If the file's name is a link, its folder is the one that the link leads to. A name that ends in `/`
+  counts as a folder.
+- A stream such as `/dev/stdout` gets the header with each certificate. If it's redirected to a file,
+  that's checked like any other.
+- If another program moves or changes the file in the middle of a save, the save fails, though its
+  lines may be in the file.
 - A crash during a save can leave part of a line, which isn't repaired. In a new file that may be
   the header, and the file is then refused until it's emptied or removed.
 - Only a line whose 16th column is PASS or FAIL is a certificate. For a variable check that's the

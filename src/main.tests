@@ -685,6 +685,7 @@ test "a name that can't be a file of certificates is refused" with scenarios {
     ("lab/missing/a.csv", "its folder can't be opened"),
     ("lab/notes.txt/a.csv", "its folder can't be opened"),
     ("share.csv", "its folder can't be opened: no such file or folder"),
+    ("open/mine.csv", "its folder can't be opened: no such file or folder"),
     ("lab/private.csv", "denied"),
     ("lab/private-empty.csv", "denied"),
   )
@@ -696,6 +697,9 @@ test "a name that can't be a file of certificates is refused" with scenarios {
       file_details.chmod("lab/private.csv", 0o200)
       file_details.chmod("lab/private-empty.csv", 0o200)
       file_details.make_symlink("unmounted/a.csv", "share.csv")
+      io.make_folders("open")
+      file_details.chmod("open", 0o1777)
+      file_details.make_symlink("unmounted/a.csv", "open/mine.csv")
     })
 
     expect_refusal(file, reason)

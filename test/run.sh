@@ -72,6 +72,10 @@ for file in /dev/zero pipe.csv; do
 done
 answers 100 10 99.7 -0.02 | expect_exit 0 --certificates /dev/null
 
+# A stream gets the header each time.
+answers 100 10 99.7 -0.02 | "$PROGRAM" --certificates /dev/stdout 2> err | tail -2 > out
+test "$(cut -d, -f16 out | paste -sd ' ')" = 'verdict PASS'
+
 # Only the start of a file is read, however long its first line is.
 truncate -s 10G huge.csv
 expect_exit 3 --certificates huge.csv < /dev/null
@@ -129,6 +133,15 @@ done
 wait
 test "$(sed 1d variable-lab.csv | cut -d, -f1,2 | uniq | wc -l)" -eq 20
 test "$(sed 1d variable-lab.csv | cut -d, -f4 | tr -d '\n')" = "$(printf '12345%.0s' $(seq 20))"
+
+# Ten checks of each kind race for one new file. The kind that wins saves all ten, and the other none.
+for _ in $(seq 10); do
+  answers 100 10 99.7 -0.02 | "$PROGRAM" --certificates race.csv > /dev/null 2>&1 &
+  variable_answers P-17 100 '100 10' 10 |
+    "$PROGRAM" --variable --certificates race.csv > /dev/null 2>&1 &
+done
+wait
+awk -F, '{ print NF }' race.csv | uniq -c | paste -sd ' ' | grep -qxE ' *(11 16|21 20)'
 
 # This shell holds the file's lock until a save has given up, and then answers "Try again?".
 : > err  # An earlier check asked that too.
