@@ -2095,3 +2095,26 @@ test "whenever another CSV takes the file's place, it's left untouched" with sce
     if replaced is not none { expect read_file("lab.csv") == stock }
   })
 }
+
+// These tests are of a terminal that doesn't send UTF-8.
+
+const not_utf8 = "That isn't UTF-8 text."
+
+fn pasted(bytes: [u8]) -> List<u8> { concat(["\u{1b}[200~", bytes, "\u{1b}[201~"]) }
+
+test "on a terminal, an ID or a reading in Latin-1 is refused and asked for again" with scenarios {
+  is_pasted = each(false, true)
+  id = concat(["P-", [0xc4], "1"])
+  reading = concat(["99", [0xb7], "6"])
+  in_lab(() => {
+    process = start_command("--readings 4", has_terminal: true)
+    press(process, "", "Pipette ID:")
+    process.type_bytes(if is_pasted { pasted(id) } else { id })
+    press(process, "\r", not_utf8)
+    press(process, "P-Ä1\r100\r21.5\r1013\r50\r", "Reading 1 of 4")
+    process.type_bytes(if is_pasted { pasted(reading) } else { reading })
+    press(process, "\r{good_series} ".replace(" ", "\r"), "The certificate is saved")
+    expect process.wait_for_exit(5s) == 0 and process.terminal_output().count(not_utf8) == 2
+    expect certified() == ["pipette verdict", "P-Ä1 PASS"]
+  })
+}
