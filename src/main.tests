@@ -2118,3 +2118,63 @@ test "on a terminal, an ID or a reading in Latin-1 is refused and asked for agai
     expect certified() == ["pipette verdict", "P-Ä1 PASS"]
   })
 }
+
+// The answers to every kind of question that the line editor asks.
+const every_typed_question = "{setup} 9.6 w r1 99.6 {good_series.trim_prefix("99.6 ")}"
+
+type HighByte = u8 where it >= 0x80
+type HighBytes = List<HighByte> where 1 <= it.size <= 4
+
+// Types a whole check. Before one of its answers comes a slip, which is that answer with some bytes
+// in it or in its place.
+fn expect_slip_refused(question: Size, bytes: [u8], at: Size?, is_pasted: Bool) {
+  answers = every_typed_question.split(' ').list()
+  answer = answers[question].bytes
+  cut = at.map(position => position % (answer.size + 1))
+  slip = if cut is some(i) { concat([answer[..i], bytes, answer[i..]]) } else { copy bytes }
+  in_lab(() => {
+    process = start_command("--readings 4", has_terminal: true)
+    for before in answers[..question] { process.type_text("{before}\r") }
+    scenarios.wait(1s)
+    process.type_bytes(if is_pasted { pasted(slip) } else { slip })
+    press(process, "\r", not_utf8)
+    for after in answers[question..] { process.type_text("{after}\r") }
+
+    expect process.wait_for_exit(5s) == 0 and process.terminal_output().count(not_utf8) == 1
+    expect certified() == ["pipette verdict", "P-17 PASS"]
+    expect last_certificate().has("mean_ul=100.0862") and last_certificate().has("withdrawn=1")
+  })
+}
+
+test "every question on a terminal refuses a byte that isn't UTF-8" with scenarios {
+  question = each(0..every_typed_question.split(' ').count())
+  expect_slip_refused(question, [0xe4], each(0, 1, none), each(false, true))
+}
+
+test "any bytes that aren't UTF-8 are refused, wherever they are in a line" (
+  question: u8,
+  high: HighBytes,
+  at: u8?,
+  is_pasted: Bool,
+) with scenarios {
+  bytes = high.map(byte => u8(byte))
+  if bytes.utf8() is not none { return }
+
+  count = every_typed_question.split(' ').count()
+  expect_slip_refused(Int(question) % count, bytes, at.map(i => Size(i)), is_pasted)
+}
+
+test "an ID in UTF-8 is certified as it was sent, even a byte at a time" with scenarios {
+  id = each("P-Ä1", "移液器-7", "P-🧪", "P-\u{fffd}")
+  is_pasted = each(false, true)
+  in_lab(() => {
+    process = start_command("--readings 4", has_terminal: true)
+    for byte in if is_pasted { pasted(id) } else { copy id.bytes } {
+      process.type_bytes([byte])
+      scenarios.wait(20ms)
+    }
+
+    press(process, "{setup.trim_prefix("P-17")} {good_series} ".replace(" ", "\r"), "is saved")
+    expect certified() == ["pipette verdict", "{id} PASS"]
+  })
+}
