@@ -23,7 +23,8 @@
 ## Other rules
 - An answer that's out of range, or has too many decimal places, is refused. It's never rounded, and
   a decimal comma isn't accepted.
-- A `w` with nothing to withdraw is a refused answer, and so is a line that isn't UTF-8.
+- A `w` with nothing to withdraw is a refused answer, and so is a line that isn't UTF-8. The line
+  editor refuses a line in which such a byte was typed, even if you then erased the line.
 - A weighing and its copies are announced as withdrawn in the series' order, even where a copy comes
   before its source.
 - The water is from 0 to 40 °C, the pressure from 600 to 1100 hPa and the humidity from 0 to 100%,

@@ -7,6 +7,7 @@ import system
 import terminal { NoTerminal }
 import unicode
 import extra/prompt
+import ./keyboard { Typed, Watcher }
 
 // `key` is what to type for this choice where there's no terminal.
 pub data Choice { key: Text, name: Text, detail: Text }
@@ -29,6 +30,8 @@ pub LineCounter is InputLines {
 // An answer that was piped in was refused. The input's lines count from 1.
 pub data Refused { line_number: Size }
 
+const not_utf8_hint = "That isn't UTF-8 text."
+
 pub fn say(message: Str) { io.print_error(message) }
 
 // Refuses the latest answer. Only a person can be asked again. In a pipe, the next line is meant
@@ -45,19 +48,38 @@ pub spec fn has_skipped_no_line() -> Bool {
   Terminal.is_terminal(:input) returned true or refuse never called
 }
 
+// Asks with `f` until the line is UTF-8, which it can only tell if `f` reads through a Watcher.
 // Returns none if there's no terminal to ask on. Answers that are piped in always come first.
 fn on_terminal<R: Owned>(f: fn(terminal.PromptIo) -> R fails Interrupted) -> R? {
   if not Terminal.is_terminal(:input) { return none }
 
-  terminal.prompt(f) catch NoTerminal(_) { return none }
+  loop {
+    Typed.clear()
+    answer: R? = terminal.prompt(screen => {
+      some(f(screen)) catch e {
+        if Typed.is_bad_line() { none } else { fail e }
+      }
+    }) catch NoTerminal(_) {
+      return none
+    }
+
+    if Typed.is_utf8() { return answer }
+    refuse(not_utf8_hint)
+  }
+}
+
+fn read_line(question: Str) -> Text {
+  var input = prompt.Input.new("{question}: ", [])
+  :text(answer) = input.read() else fail Interrupted {}
+  answer
 }
 
 // Returns the answer, without the spaces around it.
 pub fn ask(question: Str) -> Text {
-  var input = prompt.Input.new("{question}: ", [])
-  typed =
-    on_terminal(screen => with ScreenIo = screen { input.read() }) else return ask_plainly(question)
-  :text(answer) = typed else fail Interrupted {}
+  answer = on_terminal(screen => with ScreenIo = screen, ScreenIo = Watcher {} {
+    read_line(question)
+  }) else return ask_plainly(question)
+
   unicode.trim(answer)
 }
 
@@ -74,8 +96,9 @@ pub fn yes_or_no(answer: Str) -> Bool? {
 
 // Asks until the answer is yes or no. There's no default, so a stray Enter decides nothing.
 pub fn confirm(question: Str) -> Bool {
-  on_terminal(screen => with ScreenIo = screen { prompt.confirm(question, none) })
-    else confirm_plainly(question)
+  on_terminal(screen => with ScreenIo = screen, ScreenIo = Watcher {} {
+    prompt.confirm(question, none)
+  }) else confirm_plainly(question)
 }
 
 // Returns the index of the choice, or none if the technician backs out. The cursor starts on the
@@ -85,10 +108,16 @@ pub fn choose(question: Str, choices: [Choice]) -> Size? {
   // detail. So the lines are just the names, and the details go above them, two to a row.
   rows = choices.chunks(2).map(pair => pair.map(choice => choice.label()))
   heading = "{unicode.format_table(rows, [])}{question} (Esc for none)"
+  on_terminal(screen => with ScreenIo = screen, ScreenIo = Watcher {} { select(heading, choices) })
+    else choose_plainly(question, choices)
+}
+
+fn select(heading: Str, choices: [Choice]) -> Size? {
   var menu = prompt.Menu.new(heading, choices.map(choice => choice.name))
   menu.set_cursor(choices.size - 1)
-  on_terminal(screen => with ScreenIo = screen { menu.select() })
-    else choose_plainly(question, choices)
+  picked = menu.select()
+  if picked is none { Typed.clear() }  // Esc leaves the menu, whatever was typed.
+  picked
 }
 
 fn ask_plainly(question: Str) -> Text {
@@ -99,7 +128,7 @@ fn ask_plainly(question: Str) -> Text {
     line = io.read_stdin_line(system.no_limit) else fail Interrupted {}
     InputLines.add_one()
     if line.utf8() is some(answer) { return unicode.trim(answer) }
-    refuse("That isn't UTF-8 text.")
+    refuse(not_utf8_hint)
   }
 }
 

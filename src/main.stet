@@ -9,6 +9,7 @@ import ./accuracy { Verdict }
 import ./assessment { Check, Kind }
 import ./certificate
 import ./dialog
+import ./keyboard
 import ./report
 import ./series { ReadingCount }
 import ./session
@@ -132,7 +133,10 @@ fn main() -> u8 {
   claim run called or cli.read<Options> failed
 
   options = cli.read<Options>("pipette-check") catch e { return cli.report(e) }
-  verdict = with dialog.InputLines = dialog.LineCounter {} { run(options) } catch e {
+  verdict = with dialog.InputLines = dialog.LineCounter {},
+      keyboard.Typed = keyboard.TypedBytes {} {
+    run(options)
+  } catch e {
     return match e {
       Declined(_) | Interrupted(_) =>
         io.report(3, "pipette-check: stopped without saving a certificate")

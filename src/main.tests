@@ -2178,3 +2178,38 @@ test "an ID in UTF-8 is certified as it was sent, even a byte at a time" with sc
     expect certified() == ["pipette verdict", "{id} PASS"]
   })
 }
+
+// These two are İ in UTF-8, but the editor gives up on the first before the second comes.
+test "two Latin-1 letters aren't lost because together they look like UTF-8" with scenarios {
+  in_lab(() => {
+    process = start_command("--readings 4", has_terminal: true)
+    process.type_bytes(concat(["P-", [0xc4]]))
+    scenarios.wait(2s)
+    process.type_bytes([0xb0])
+    press(process, "1\r", not_utf8)
+  })
+}
+
+test "a paste of several lines that isn't UTF-8 is refused once, and answers nothing"
+    with scenarios {
+  padding = "P".repeat(each(0..6))
+  in_lab(() => {
+    process = start_command("--readings 4", has_terminal: true)
+    process.type_bytes(pasted(concat([padding, [0xc4], "\rP-1\r100\r"])))
+    press(process, "\r{setup} {good_series} ".replace(" ", "\r"), "The certificate is saved")
+    expect process.terminal_output().count(not_utf8) == 1
+    expect certified() == ["pipette verdict", "P-17 PASS"]
+  })
+}
+
+test "Esc and Ctrl-C still work after a byte that isn't UTF-8" with scenarios {
+  in_lab(() => {
+    process = start_on_terminal()
+    press(process, "99.6\rw\r", "Withdraw which weighing?")
+    process.type_bytes([0xb7, 0x1b])
+    scenarios.wait(1s)
+    press(process, "-0.02\r", "Reading 2 of 4")
+    process.type_bytes([0xb7, 3])
+    expect process.wait_for_exit(5s) == 3 and not process.terminal_output().contains(not_utf8)
+  })
+}

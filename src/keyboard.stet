@@ -1,0 +1,64 @@
+// extra/prompt drops or replaces bytes that aren't UTF-8, so its answer can't show that a line had
+// any. This watches the bytes on their way to it.
+import screen_io { ScreenIo }
+
+// What has been typed or pasted at the open question.
+pub port Typed {
+  clear()
+  add(bytes: [u8])
+
+  // The editor has stopped waiting for a key, and drops a character that it has only a part of.
+  pause()
+  is_utf8() readonly -> Bool
+
+  // Whether Enter has just ended a line that isn't UTF-8.
+  is_bad_line() readonly -> Bool
+}
+
+pub shared data TypedBytes {
+  bytes: List<u8> = [],
+  is_pasting: Bool = false,
+  has_lost_text: Bool = false,
+}
+
+pub TypedBytes is Typed {
+  fn clear(edit self) { self = TypedBytes {} }
+
+  fn add(edit self, bytes: [u8]) {
+    for byte in bytes {
+      @bytes.push(byte)
+      if @bytes.ends_with("\u{1b}[200~") { @is_pasting = true }
+      if @bytes.ends_with("\u{1b}[201~") { @is_pasting = false }
+    }
+  }
+
+  fn pause(edit self) {
+    if not @is_pasting and @bytes.utf8() is none { @has_lost_text = true }
+  }
+
+  fn is_utf8(self) -> Bool { not @has_lost_text and @bytes.utf8() is not none }
+
+  fn is_bad_line(self) -> Bool {
+    not @is_pasting and @bytes.last() is some('\r' | '\n') and not @is_utf8()
+  }
+}
+
+// Wraps the terminal's ScreenIo, and tells `Typed` of all that's read.
+pub data Watcher {}
+
+pub Watcher is ScreenIo {
+  forward size, palette, is_full_screen, hold, release, draw, write, wait_for_resize, suspend
+
+  fn read(self, max_bytes: Size) -> ScreenIo.read {
+    // A menu or a yes-or-no question stays open at an Enter that it can't use, so this ends it.
+    if Typed.is_bad_line() { return :closed }
+
+    answer = ScreenIo.read(max_bytes)
+    match answer {
+      :bytes(bytes) => Typed.add(bytes)
+      :closed | :timed_out | :canceled | :malformed => Typed.pause()
+    }
+
+    answer
+  }
+}
