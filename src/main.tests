@@ -2213,3 +2213,46 @@ test "Esc and Ctrl-C still work after a byte that isn't UTF-8" with scenarios {
     expect process.wait_for_exit(5s) == 3 and not process.terminal_output().contains(not_utf8)
   })
 }
+
+// These tests are of the question that follows a pick in the menu that has a cursor.
+
+// Enters a row of ten readings on a terminal, and waits for the question about closing it.
+fn start_with_row(row: [Text]) -> HostProcess {
+  process = start_command("", has_terminal: true)
+  press(process, "", "Pipette ID:")
+  press(process, "{setup} {row.join(" ")} ".replace(" ", "\r"), "Close the series?")
+  process
+}
+
+test "the menu's closest match isn't withdrawn unless it's the one that was meant" with scenarios {
+  row = good_row(10)
+  (keys, question) =
+    each(("r1", "Withdraw Reading 10: {row[18]} mg?"), ("n", "Withdraw Blank 1: {row[1]} mg?"))
+  in_lab(() => {
+    process = start_with_row(row)
+    press(process, "w\rr1\r", "Withdraw Reading 1: {row[0]} mg?")
+    press(process, "y\r", "Reading 1: {row[0]} mg is withdrawn.")
+    press(process, "w\r{keys}\r", question)
+    press(process, "n\r{row[0]}\ry\ry\r", "The certificate is saved")
+    expect process.terminal_output().count("is withdrawn.") == 1
+    expect last_certificate().has("withdrawn=1")
+  })
+}
+
+test "the question names the copies that would go, and Enter doesn't answer it" with scenarios {
+  (code, question, count) = each(
+    ("b1", "Withdraw Blank 1: -0.02 mg, and its copies Blank 2, Blank 3?", 3),
+    ("b2", "Withdraw Blank 2: -0.02 mg, and its copy Blank 3?", 2),
+    ("r1", "Withdraw Reading 1: 99.6 mg?", 1),
+  )
+  in_lab(() => {
+    process = start_on_terminal()
+    press(process, "99.6\r-0.02\r99.6\rs\rs\rs\rw\r{code}\r", question)
+    process.type_text("\r")
+    scenarios.wait(1s)
+    expect not screen(process).contains("is withdrawn.")
+
+    press(process, "y\r", "is withdrawn.")
+    expect screen(process).count("is withdrawn.") == count
+  })
+}
