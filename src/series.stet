@@ -200,9 +200,16 @@ pub fn Series.weighings(self) -> List<Weighing> {
   found
 }
 
-// Withdraws a weighing and all of its copies, and returns them in the order of their slots.
+// Returns a weighing and all of its copies, in the order of their slots.
+pub fn Series.with_copies(self, chosen: Slot) -> List<Weighing> {
+  @weighings().filter(each => each.slot == chosen or @is_copy_of(each.slot, chosen))
+}
+
+// Withdraws a weighing and all of its copies, and returns them.
 pub fn Series.withdraw(edit self, chosen: Slot) -> List<Weighing> {
   require @is_weighed(chosen)
+
+  claim result == (old self).with_copies(chosen)
 
   // Their slots are emptied, and no other changes.
   claim @readings.size == old @readings.size and @withdrawals == old @withdrawals + result.size
@@ -222,7 +229,7 @@ pub fn Series.withdraw(edit self, chosen: Slot) -> List<Weighing> {
   claim @reading_order == (old @reading_order).filter(at => @readings[at] is not none)
   claim @blank_order == (old @blank_order).filter(at => @blanks[at] is not none)
 
-  going = @weighings().filter(each => each.slot == chosen or @is_copy_of(each.slot, chosen))
+  going = @with_copies(chosen)
   for index, weighing in going {
     invariant @readings.size == old @readings.size and @withdrawals == old @withdrawals + index
     invariant every i in 0..@readings.size {

@@ -142,6 +142,18 @@ fn menu_line(weighing: Weighing) -> Choice {
   }
 }
 
+fn withdrawal_question(series: Series, chosen: Weighing) -> Text {
+  copies = series.with_copies(chosen.slot).filter(each => each.slot != chosen.slot)
+  names = copies.map(each => menu_line(each).name).join(", ")
+  and_copies = match copies.size {
+    0 => ""
+    1 => ", and its copy {names}"
+    else => ", and its copies {names}"
+  }
+
+  "Withdraw {menu_line(chosen).label()}{and_copies}?"
+}
+
 fn announce_withdrawal(gone: Weighing) { dialog.say("{menu_line(gone).label()} is withdrawn.") }
 
 // Withdraws a weighing and its copies.
@@ -177,6 +189,14 @@ fn offer_withdrawal(edit series: Series) {
       and last dialog.choose(_, lines) returned some(picked)
       and picked < lines.size
       and lines[picked] == menu_line(Weighing { slot, mass })
+  }
+
+  // The technician has typed its exact code, or else said yes to a question that names it.
+  claim before Series.withdraw(_, slot) {
+    dialog.choose_plainly returned some(_)
+      or (last withdrawal_question(_, named) returned question
+        and named.slot == slot
+        and last dialog.confirm(question) returned true)
   }
 
   // A pick always withdraws that weighing and its copies, and no other weighing changes.
