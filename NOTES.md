@@ -43,7 +43,7 @@
 - The test volumes and the conditions can't be changed once they're entered.
 - A yes-or-no question has no default. At the one about closing the series, `n` is the same as `w`.
 - On a terminal, the masses are listed above the menu. Typing searches only the weighings' names,
-  as in `reading 3` or `r3`, and Enter withdraws the closest match, which is at the cursor.
+  as in `reading 3` or `r3`, and Enter picks the closest match, which is at the cursor.
 - With no terminal, the menu lists codes such as `r3` and `b2`, and an empty line leaves it.
 - A pipette's ID can't be empty, contain `,`, `;`, `"` or a control character, or start with `=`,
   `+`, `-` or `@`.

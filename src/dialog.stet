@@ -14,6 +14,10 @@ pub data Choice { key: Text, name: Text, detail: Text }
 
 pub fn Choice.label(self) -> Text { "{@name}: {@detail}" }
 
+// `at` is the choice's index. The menu that has a cursor takes the closest match to what's typed,
+// so only a pick by its key `is_exact`.
+pub data Pick { at: Size, is_exact: Bool }
+
 // Counts the plain lines that have been read, so that a refused one can be named.
 pub port InputLines {
   add_one()
@@ -101,9 +105,8 @@ pub fn confirm(question: Str) -> Bool {
   }) else confirm_plainly(question)
 }
 
-// Returns the index of the choice, or none if the technician backs out. The cursor starts on the
-// last choice.
-pub fn choose(question: Str, choices: [Choice]) -> Size? {
+// Returns none if the technician backs out. The cursor starts on the last choice.
+pub fn choose(question: Str, choices: [Choice]) -> Pick? {
   // Typing searches all of a line in the menu, and mustn't find one choice's name in another's
   // detail. So the lines are just the names, and the details go above them, two to a row.
   rows = choices.chunks(2).map(pair => pair.map(choice => choice.label()))
@@ -112,12 +115,13 @@ pub fn choose(question: Str, choices: [Choice]) -> Size? {
     else choose_plainly(question, choices)
 }
 
-fn select(heading: Str, choices: [Choice]) -> Size? {
+fn select(heading: Str, choices: [Choice]) -> Pick? {
   var menu = prompt.Menu.new(heading, choices.map(choice => choice.name))
   menu.set_cursor(choices.size - 1)
-  picked = menu.select()
-  if picked is none { Typed.clear() }  // Esc leaves the menu, whatever was typed.
-  picked
+  if menu.select() is some(at) { return Pick { at, is_exact: false } }
+
+  Typed.clear()  // Esc leaves the menu, whatever was typed.
+  none
 }
 
 fn ask_plainly(question: Str) -> Text {
@@ -146,10 +150,11 @@ fn confirm_plainly(question: Str) -> Bool {
   }
 }
 
-fn choose_plainly(question: Str, choices: [Choice]) -> Size? {
+fn choose_plainly(question: Str, choices: [Choice]) -> Pick? {
   claim if succeeds {
     last ask_plainly returned answer and match result {
-      some(at) => at < choices.size and choices[at].key == answer.lower_ascii()
+      some(pick) =>
+        pick.is_exact and pick.at < choices.size and choices[pick.at].key == answer.lower_ascii()
       none => answer.is_empty()
     }
   }
@@ -160,7 +165,10 @@ fn choose_plainly(question: Str, choices: [Choice]) -> Size? {
 
     answer = ask_plainly("{question} (Enter for none)").lower_ascii()
     if answer.is_empty() { return none }
-    if choices.find_where(choice => choice.key == answer) is some(at) { return at }
+    if choices.find_where(choice => choice.key == answer) is some(at) {
+      return Pick { at, is_exact: true }
+    }
+
     refuse("Enter one of the codes on the left.")
   }
 }

@@ -992,11 +992,11 @@ test "on a terminal, a weighing is withdrawn from a menu" with scenarios {
     process = start_on_terminal()
     press(process, "996\r-2\r", "Enter 0 or a loss of up to 1 mg")
     press(process, "-0.02\rw\r", "Withdraw which weighing?")
-    press(process, "\u{1b}[A\r", "Reading 1: 996 mg is withdrawn.")
+    press(process, "\u{1b}[A\ry\r", "Reading 1: 996 mg is withdrawn.")
     press(process, "99.6\r99.8\r-0.02\r99.7\r-0.02\r9.9\r", "Close the series?")
     press(process, "\r", "Enter y to close the series")
     press(process, "{request}\r", "Reading 4: 9.9 mg")
-    press(process, "\r", "Reading 4: 9.9 mg is withdrawn.")
+    press(process, "\ry\r", "Reading 4: 9.9 mg is withdrawn.")
     press(process, "99.9\ry\r", "Confirm the verdict PASS")
     expect screen(process).contains("100.0862 µL")
 
@@ -1047,7 +1047,8 @@ test "a menu that's taller than the terminal withdraws the line at its cursor" w
     press(process, "{setup} {mistyped.join(" ")} n ".replace(" ", "\r"), "Withdraw which", rows)
     process.type_text(keys)
     expect becomes_true(5s, () => name_at_cursor(process, rows) == name)
-    press(process, "\r", "{name}: {mistyped[position]} mg is withdrawn.", rows)
+    press(process, "\r", "Withdraw {name}: {mistyped[position]} mg?", rows)
+    press(process, "y\r", "{name}: {mistyped[position]} mg is withdrawn.", rows)
     press(process, "{row[position]}\ry\r", "Confirm the verdict PASS", rows)
     process.type_text("y\r")
 
@@ -1063,7 +1064,7 @@ test "typing a reading's name in the menu doesn't pick one whose mass has that n
     process = start_command("", has_terminal: true)
     press(process, "", "Pipette ID:")
     press(process, "{setup} {"99.7 0 ".repeat(8)}99.07 w ".replace(" ", "\r"), "Withdraw which")
-    press(process, "reading 9\r", "is withdrawn.")
+    press(process, "reading 9\ry\r", "is withdrawn.")
     expect screen(process).contains("Reading 9: 99.07 mg is withdrawn.")
   })
 }
@@ -1085,7 +1086,7 @@ test "typing any weighing's name or code withdraws it, whatever the masses look 
     press(process, "", "Pipette ID:")
     press(process, "P-17\r20000\r21.5\r1013\r50\r", "Reading 1 of")  // It allows such blanks.
     press(process, "{row.join(" ")} w ".replace(" ", "\r"), "Withdraw which")
-    press(process, "{keys}\r", "is withdrawn.")
+    press(process, "{keys}\ry\r", "is withdrawn.")
     expect screen(process).contains("{name}: {row[position]} mg is withdrawn.")
   })
 }
@@ -1106,6 +1107,7 @@ test "Ctrl-C and Ctrl-D stop without a certificate" with scenarios {
   (keys, question) = each(
     ("99.6\r", "Blank 1 of 3"),
     ("99.6\rw\r", "Withdraw which"),
+    ("99.6\rw\rr1\r", "Withdraw Reading 1"),
     ("99.6\r0\r99.6\r0\r99.6\r0\r99.6\ry\r", "Confirm the verdict"),
   )
   in_lab(() => {
@@ -1498,7 +1500,7 @@ test "on a terminal, test volumes are asked for again, and the menu has only the
     press(process, "99.9\rw\r", "> Reading 1")
     expect not screen(process).contains("Reading 4:")
 
-    press(process, "\r", "Reading 1: 99.9 mg is withdrawn.")
+    press(process, "\ry\r", "Reading 1: 99.9 mg is withdrawn.")
     press(process, "{at_10} ".replace(" ", "\r"), "Confirm the verdict PASS")
     press(process, "y\r", "The certificate is saved in variable-certificates.csv.")
     expect process.wait_for_exit(5s) == 0
@@ -2120,7 +2122,7 @@ test "on a terminal, an ID or a reading in Latin-1 is refused and asked for agai
 }
 
 // The answers to every kind of question that the line editor asks.
-const every_typed_question = "{setup} 9.6 w r1 99.6 {good_series.trim_prefix("99.6 ")}"
+const every_typed_question = "{setup} 9.6 w r1 y 99.6 {good_series.trim_prefix("99.6 ")}"
 
 type HighByte = u8 where it >= 0x80
 type HighBytes = List<HighByte> where 1 <= it.size <= 4

@@ -186,9 +186,9 @@ fn offer_withdrawal(edit series: Series) {
   // The weighing that's chosen is the one on the line that was picked.
   claim before Series.withdraw(_, slot) {
     (old series).mass(slot) is some(mass)
-      and last dialog.choose(_, lines) returned some(picked)
-      and picked < lines.size
-      and lines[picked] == menu_line(Weighing { slot, mass })
+      and last dialog.choose(_, lines) returned some(pick)
+      and pick.at < lines.size
+      and lines[pick.at] == menu_line(Weighing { slot, mass })
   }
 
   // The technician has typed its exact code, or else said yes to a question that names it.
@@ -199,9 +199,10 @@ fn offer_withdrawal(edit series: Series) {
         and last dialog.confirm(question) returned true)
   }
 
-  // A pick always withdraws that weighing and its copies, and no other weighing changes.
+  // Unless they say no, a pick withdraws that weighing and its copies. No other weighing changes.
   claim if succeeds {
-    Series.withdraw.calls.size == if dialog.choose returned some(_) { 1 } else { 0 }
+    Series.withdraw.calls.size
+      == if dialog.choose returned some(_) and dialog.confirm never returned false { 1 } else { 0 }
   }
 
   claim if succeeds {
@@ -219,8 +220,11 @@ fn offer_withdrawal(edit series: Series) {
   weighings = series.weighings()
   if weighings.is_empty() { return dialog.refuse("There's nothing to withdraw yet.") }
 
-  picked = dialog.choose("Withdraw which weighing?", weighings.map(menu_line)) else return
-  withdraw(edit series, weighings[picked].slot)
+  pick = dialog.choose("Withdraw which weighing?", weighings.map(menu_line)) else return
+  chosen = weighings[pick.at]
+  if pick.is_exact or dialog.confirm(withdrawal_question(series, chosen)) {
+    withdraw(edit series, chosen.slot)
+  }
 }
 
 fn question_for(series: Series, slot: Slot, kind: Kind, volume: TestVolume) -> Text {
@@ -325,8 +329,9 @@ fn weigh_series(required: ReadingCount, kind: Kind, volume: TestVolume) -> Close
     if answers.is_withdrawal(answer) { offer_withdrawal called }
   }
 
-  claim never uses Stdin except [dialog.ask, dialog.choose]
-  claim never uses Terminal except [dialog.ask, dialog.choose, Terminal.is_terminal]
+  claim never uses dialog.confirm except [offer_withdrawal]
+  claim never uses Stdin except [dialog.ask, dialog.choose, dialog.confirm]
+  claim never uses Terminal except [dialog.ask, dialog.choose, dialog.confirm, Terminal.is_terminal]
 
   // Each mass in the result was recorded in its slot, and after every withdrawal from that slot.
   claim if succeeds {
