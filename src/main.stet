@@ -5,6 +5,7 @@ import cli
 import io
 import screen_io { Interrupted }
 import system
+import terminal
 import ./accuracy { Verdict }
 import ./assessment { Check, Kind }
 import ./certificate
@@ -52,6 +53,13 @@ claim before show_report(check) {
 }
 
 claim never uses report.results except [show_report]
+
+// A program such as tee may pass the report on at any time, so the terminal is then never made raw.
+claim before dialog.on_terminal(_) {
+  io.write_stdout never called or Terminal.is_terminal(:output) returned true
+}
+
+claim never uses terminal.prompt except [dialog.on_terminal]
 
 // Checks a pipette by weighing the water that it dispenses.
 data Options {

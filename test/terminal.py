@@ -61,3 +61,19 @@ for _ in range(20):
     terminal.wait_for(QUESTION)
     terminal.type("y ")
     expect_saved(terminal)
+
+# However late the report is passed on, and whichever question is open by then. /dev/full can't be
+# saved to, so that's followed by "Try again?".
+os.mkfifo("go")
+for options, answers, question in [
+    ("", ANSWERS, QUESTION),
+    ("", ANSWERS + "oops ", QUESTION),
+    ("--certificates /dev/full", ANSWERS + "y ", b"Try again?"),
+]:
+    terminal = start(f"{CHECK} {options} | {{ cat go; cat; }}", answers)
+    terminal.wait_for(question)
+    open("go", "w").close()
+    expect_report(terminal)
+    terminal.type("n ")
+    terminal.wait_for(b"stopped without saving")
+    terminal.close()
