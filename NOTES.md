@@ -42,6 +42,8 @@
 - The report and the certificate count each series' withdrawals, of readings and blanks together.
 - The test volumes and the conditions can't be changed once they're entered.
 - A yes-or-no question has no default. At the one about closing the series, `n` is the same as `w`.
+- If standard output isn't the terminal, the questions after the report are plain lines. Each waits
+  0.2 s, to come below a report that's passed on by `tee`. A slower one can appear after the question.
 - On a terminal, the masses are listed above the menu. Typing searches only the weighings' names,
   as in `reading 3` or `r3`, and Enter picks the closest match, which is at the cursor.
 - With no terminal, the menu lists codes such as `r3` and `b2`, and an empty line leaves it.

@@ -3,11 +3,13 @@
 // fails with Interrupted at Ctrl-C or at the end of the input, and with Refused as `refuse` does.
 import io
 import screen_io { Interrupted, ScreenIo }
+import sockets
 import system
+import tasks
 import terminal { NoTerminal }
 import unicode
 import extra/prompt
-import ./keyboard { Typed, Watcher }
+import ./keyboard { Typed, TypedAhead, Watcher }
 
 // `key` is what to type for this choice where there's no terminal.
 pub data Choice { key: Text, name: Text, detail: Text }
@@ -103,6 +105,25 @@ pub fn confirm(question: Str) -> Bool {
   on_terminal(screen => with ScreenIo = screen, ScreenIo = Watcher {} {
     prompt.confirm(question, none)
   }) else confirm_plainly(question)
+}
+
+// Asks for a yes or a no once standard output has been written to. A program such as tee may pass
+// that on to the terminal at any time, and the line editor's raw mode would scramble it.
+pub fn confirm_after_output(question: Str) -> Bool {
+  if Terminal.is_terminal(:output) { return confirm(question) }
+  if not Terminal.is_terminal(:input) { return confirm_plainly(question) }
+
+  // Ctrl-C is a signal here, and is caught so that it ends the check as it does in the editor.
+  (answer, _) = sockets.until_signal([:int], 5s, () => {
+    _ = tasks.sleep(200ms)  // This lets the question come below the output.
+    with Stdin = TypedAhead {} {
+      some(confirm_plainly(question))
+    } catch io.Error { reason: :canceled, .. } {
+      none
+    }
+  })
+
+  answer else fail Interrupted {}
 }
 
 // Returns none if the technician backs out. The cursor starts on the last choice.

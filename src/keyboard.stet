@@ -1,6 +1,6 @@
-// extra/prompt drops or replaces bytes that aren't UTF-8, so its answer can't show that a line had
-// any. This watches the bytes on their way to it.
+// The bytes that come from a terminal, on their way to a question.
 import screen_io { ScreenIo }
+import system { Stdin }
 
 // What has been typed or pasted at the open question.
 pub port Typed {
@@ -43,7 +43,8 @@ pub TypedBytes is Typed {
   }
 }
 
-// Wraps the terminal's ScreenIo, and tells `Typed` of all that's read.
+// extra/prompt drops or replaces bytes that aren't UTF-8, so its answer can't show that a line had
+// any. This wraps the terminal's ScreenIo, and tells `Typed` of all that's read.
 pub data Watcher {}
 
 pub Watcher is ScreenIo {
@@ -59,6 +60,29 @@ pub Watcher is ScreenIo {
       :closed | :timed_out | :canceled | :malformed => Typed.pause()
     }
 
+    answer
+  }
+}
+
+// The terminal leaves Enter as a CR if it was typed ahead while the line editor was open. This
+// wraps Stdin, so that it still ends a plain line.
+pub data TypedAhead {}
+
+fn as_line_end(byte: u8) -> u8 {
+  if byte == '\r' { '\n' } else { byte }
+}
+
+pub TypedAhead is Stdin {
+  forward open_file, stat_file
+
+  fn read(self, max_bytes: Int) -> Stdin.read {
+    answer = Stdin.read(max_bytes)
+    if answer is :ok(bytes) { :ok(bytes.map(as_line_end)) } else { answer }
+  }
+
+  fn read_into(self, edit into: [u8]) -> Stdin.read_into {
+    answer = Stdin.read_into(edit into)
+    for edit byte in into { byte = as_line_end(byte) }
     answer
   }
 }

@@ -83,9 +83,13 @@ fn show_report(check: Check) {
 }
 
 fn confirm_verdict(check: Check) -> Bool {
-  claim if succeeds { last dialog.confirm returned answer and result == answer }
+  claim if succeeds {
+    last dialog.confirm_after_output returned answer and result == answer
+  }
 
-  dialog.confirm("Confirm the verdict {check.verdict().word}, and save its certificate?")
+  dialog.confirm_after_output(
+    "Confirm the verdict {check.verdict().word}, and save its certificate?"
+  )
 }
 
 // A full disk or a locked file shouldn't cost the technician a whole series, so they can try again.
@@ -103,7 +107,7 @@ fn save_with_retries(file: Path, kind: Kind, lines: Str) {
       dialog.say("This certificate couldn't be saved: {e}\n{lines}")
     }
 
-    if not dialog.confirm("Try again?") { fail Declined {} }
+    if not dialog.confirm_after_output("Try again?") { fail Declined {} }
   }
 }
 

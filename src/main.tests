@@ -2258,3 +2258,18 @@ test "the question names the copies that would go, and Enter doesn't answer it" 
     expect screen(process).count("is withdrawn.") == count
   })
 }
+
+test "on a terminal, the verdict of a piped report takes a plain line" with scenarios {
+  (keys, exit_code) = each(("\ry\r", 0), ("n\r", 3))
+  is_typed_ahead = each(false, true)
+  in_lab(() => {
+    process = start_command("--readings 4", has_piped_output: true, has_terminal: true)
+    press(process, "", "Pipette ID:")
+    answers = "{setup} {at_100} ".replace(" ", "\r")
+    press(process, if is_typed_ahead { answers + keys } else { answers }, "Confirm the verdict")
+    if not is_typed_ahead { process.type_text(keys) }
+
+    expect process.wait_for_exit(5s) == exit_code and process.stdout() == good_report()
+    expect process.terminal_output().cut_text("Confirm").1?.contains("\u{1b}") == false
+  })
+}

@@ -77,3 +77,15 @@ for options, answers, question in [
     terminal.type("n ")
     terminal.wait_for(b"stopped without saving")
     terminal.close()
+
+# Every answer is typed ahead, while the line editor has the terminal.
+terminal = start(f"{CHECK} | tee report.txt", ANSWERS + "y ")
+expect_report(terminal)
+expect_saved(terminal)
+
+# Ctrl-C at the question. The trap keeps the shell alive, to say how the check ended.
+terminal = start(f'trap : INT; {CHECK} > report.txt; echo "exit $?"', ANSWERS)
+terminal.wait_for(QUESTION)
+terminal.type("\x03")
+terminal.wait_for(b"stopped without saving a certificate\r\nexit 3")
+terminal.close()
