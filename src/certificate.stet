@@ -167,18 +167,14 @@ fn add_to_file(edit log: io.Appender, kind: Kind, certificate: Str) {
   log.sync()
 }
 
-// A stream such as /dev/stdout has no first line to check, and gets the header each time.
-fn is_stream(file: Path, reason: FsError) -> Bool {
-  reason is :not_file and file.display().starts_with("/dev/")
-}
-
 pub fn save(file: Path, kind: Kind, certificate: Str) {
   // Just this certificate is saved, once, and in no other file.
   claim never uses files except [io.open_appender, add_to_file, io.append_lines]
   claim before io.open_appender(path, _, _, _) { path == file }
   claim before add_to_file(_, its_kind, lines) { its_kind == kind and lines == certificate }
   claim before io.append_lines(path, lines, first, _) {
-    last is_stream(file, _) returned true
+    io.open_appender failed io.Error { reason: :not_file, .. }
+      and file.display().starts_with("/dev/")
       and path == file
       and lines == certificate.bytes
       and first == header(kind).bytes
@@ -188,7 +184,8 @@ pub fn save(file: Path, kind: Kind, certificate: Str) {
   claim if succeeds { add_to_file returned _ or io.append_lines returned _ }
 
   var log = io.open_appender(file, wait: 10s) catch e {
-    if not is_stream(file, e.reason) { fail e }
+    // A stream such as /dev/stdout has no first line to check, and gets the header each time.
+    if e.reason is not :not_file or not file.display().starts_with("/dev/") { fail e }
     return io.append_lines(file, certificate, header(kind), wait: 10s)
   }
 

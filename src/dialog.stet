@@ -57,9 +57,13 @@ pub spec fn has_skipped_no_line() -> Bool {
 // Asks with `f` until the line is UTF-8, which it can only tell if `f` reads through a Watcher.
 // Returns none if there's no terminal to ask on. Answers that are piped in always come first.
 fn on_terminal<R: Owned>(f: fn(terminal.PromptIo) -> R fails Interrupted) -> R? {
+  claim if succeeds { has_skipped_no_line() }
+
   if not Terminal.is_terminal(:input) { return none }
 
   loop {
+    invariant has_skipped_no_line()
+
     Typed.clear()
     answer: R? = terminal.prompt(screen => {
       some(f(screen)) catch e {
@@ -82,6 +86,8 @@ fn read_line(question: Str) -> Text {
 
 // Returns the answer, without the spaces around it.
 pub fn ask(question: Str) -> Text {
+  claim if succeeds { has_skipped_no_line() }
+
   answer = on_terminal(screen => with ScreenIo = screen, ScreenIo = Watcher {} {
     read_line(question)
   }) else return ask_plainly(question)
@@ -102,6 +108,9 @@ pub fn yes_or_no(answer: Str) -> Bool? {
 
 // Asks until the answer is yes or no. There's no default, so a stray Enter decides nothing.
 pub fn confirm(question: Str) -> Bool {
+  claim if succeeds { has_skipped_no_line() }
+  claim if succeeds { refuse called or yes_or_no never returned none }
+
   on_terminal(screen => with ScreenIo = screen, ScreenIo = Watcher {} {
     prompt.confirm(question, none)
   }) else confirm_plainly(question)
@@ -110,6 +119,9 @@ pub fn confirm(question: Str) -> Bool {
 // Asks for a yes or a no once standard output has been written to. A program such as tee may pass
 // that on to the terminal at any time, and the line editor's raw mode would scramble it.
 pub fn confirm_after_output(question: Str) -> Bool {
+  claim if succeeds { has_skipped_no_line() }
+  claim if succeeds { refuse called or yes_or_no never returned none }
+
   if Terminal.is_terminal(:output) { return confirm(question) }
   if not Terminal.is_terminal(:input) { return confirm_plainly(question) }
 
@@ -128,6 +140,11 @@ pub fn confirm_after_output(question: Str) -> Bool {
 
 // Returns none if the technician backs out. The cursor starts on the last choice.
 pub fn choose(question: Str, choices: [Choice]) -> Pick? {
+  claim if succeeds { has_skipped_no_line() }
+  claim if succeeds and result is some(pick) {
+    pick.at < choices.size and (not pick.is_exact or choose_plainly returned some(_))
+  }
+
   // Typing searches all of a line in the menu, and mustn't find one choice's name in another's
   // detail. So the lines are just the names, and the details go above them, two to a row.
   rows = choices.chunks(2).map(pair => pair.map(choice => choice.label()))
@@ -137,6 +154,8 @@ pub fn choose(question: Str, choices: [Choice]) -> Pick? {
 }
 
 fn select(heading: Str, choices: [Choice]) -> Pick? {
+  claim if succeeds and result is some(pick) { pick.at < choices.size and not pick.is_exact }
+
   var menu = prompt.Menu.new(heading, choices.map(choice => choice.name))
   menu.set_cursor(choices.size - 1)
   if menu.select() is some(at) { return Pick { at, is_exact: false } }
@@ -172,6 +191,7 @@ fn confirm_plainly(question: Str) -> Bool {
 }
 
 fn choose_plainly(question: Str, choices: [Choice]) -> Pick? {
+  claim if succeeds { has_skipped_no_line() }
   claim if succeeds {
     last ask_plainly returned answer and match result {
       some(pick) =>

@@ -151,6 +151,10 @@ pub fn Series.repeat(edit self, slot: Slot) -> Milligrams? {
         and (other == source or (old self).is_copy_of(source, other)))
   }
 
+  claim every other: Slot {
+    other == slot or @sources.get(other) == (old @sources).get(other)
+  }
+
   source = try @last_like(slot)
   mass = @mass(source) else panic("the last weighing stands")
   match slot {
@@ -287,6 +291,9 @@ pub fn withdrawal_leaves_no_trace(before: Series, at: Size, mistyped: Reading) -
 
   var after = copy before
   after.record_reading(at, mistyped)
+  prove every slot: Slot { not after.is_copy_of(slot, :reading(at)) }
   _ = after.withdraw(:reading(at))
+  prove every i in 0..after.readings.size { after.mass(:reading(i)) == before.mass(:reading(i)) }
+  prove every i in 0..after.blanks.size { after.mass(:blank(i)) == before.mass(:blank(i)) }
   after.readings == before.readings and after.blanks == before.blanks
 }

@@ -156,19 +156,22 @@ fn withdrawal_question(series: Series, chosen: Weighing) -> Text {
 
 fn announce_withdrawal(gone: Weighing) { dialog.say("{menu_line(gone).label()} is withdrawn.") }
 
+// Each weighing that was announced as withdrawn has gone and is counted, and no other has gone.
+spec fn has_withdrawn_as_announced(before: Series, after: Series) -> Bool {
+  after.withdrawals == before.withdrawals + announce_withdrawal.calls.size
+    and (every announce_withdrawal(gone) returned _ { after.mass(gone.slot) is none })
+    and (every slot: Slot {
+      after.mass(slot) == before.mass(slot)
+        or any announce_withdrawal(gone) returned _ { gone.slot == slot }
+    })
+}
+
 // Withdraws a weighing and its copies.
 fn withdraw(edit series: Series, chosen: Slot) {
   proved require series.is_weighed(chosen)
 
-  // The technician is told of each weighing that goes, and of no other. Each is counted.
-  claim series.withdrawals == old series.withdrawals + announce_withdrawal.calls.size
-  claim before announce_withdrawal(gone) { last Series.withdraw returned going and going.has(gone) }
-
-  claim every announce_withdrawal(gone) returned _ { series.mass(gone.slot) is none }
-  claim every slot: Slot {
-    series.mass(slot) == (old series).mass(slot)
-      or any announce_withdrawal(gone) returned _ { gone.slot == slot }
-  }
+  claim has_withdrawn_as_announced(old series, series)
+  claim before announce_withdrawal(gone) { (old series).mass(gone.slot) == gone.mass }
 
   going = series.withdraw(chosen)
   for at, weighing in going {
@@ -182,6 +185,11 @@ fn withdraw(edit series: Series, chosen: Slot) {
 
 fn offer_withdrawal(edit series: Series) {
   claim series.readings.size == old series.readings.size
+  claim if succeeds { has_withdrawn_as_announced(old series, series) }
+  claim if succeeds { has_reported_refusals() and dialog.has_skipped_no_line() }
+  claim every i in 0..series.blanks.size {
+    series.blanks[i] is none or series.blanks[i] == (old series).blanks[i]
+  }
 
   // The weighing that's chosen is the one on the line that was picked.
   claim before Series.withdraw(_, slot) {
@@ -249,6 +257,24 @@ fn weigh(edit series: Series, slot: Slot, kind: Kind, volume: TestVolume) {
   proved require series.next_slot() == slot
 
   claim series.readings.size == old series.readings.size
+  claim if succeeds { has_reported_refusals() and dialog.has_skipped_no_line() }
+  claim if succeeds
+      and every blank in (old series).blanks { (blank else 0) <= assessment.max_loss(volume) } {
+    every blank in series.blanks { (blank else 0) <= assessment.max_loss(volume) }
+  }
+
+  // A weighing only changes by being recorded or withdrawn.
+  claim if succeeds {
+    series.withdrawals == old series.withdrawals + announce_withdrawal.calls.size
+      and every announce_withdrawal(gone) returned _ { series.mass(gone.slot) is none }
+  }
+
+  claim if succeeds {
+    every other: Slot {
+      series.mass(other) == (old series).mass(other)
+        or is_empty_or_recorded(other, series.mass(other))
+    }
+  }
 
   // An s fills the slot whenever there's a mass to repeat, and otherwise leaves it empty.
   claim if succeeds {
@@ -330,6 +356,7 @@ fn weigh_series(required: ReadingCount, kind: Kind, volume: TestVolume) -> Close
   }
 
   claim never uses dialog.confirm except [offer_withdrawal]
+  claim never uses Series.withdraw except [offer_withdrawal]
   claim never uses Stdin except [dialog.ask, dialog.choose, dialog.confirm]
   claim never uses Terminal except [dialog.ask, dialog.choose, dialog.confirm, Terminal.is_terminal]
 
