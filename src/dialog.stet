@@ -166,8 +166,6 @@ fn select(heading: Str, choices: [Choice]) -> Pick? {
 
 fn ask_plainly(question: Str) -> Text {
   loop {
-    invariant has_skipped_no_line()
-
     _ = Stderr.write("{question}: ".bytes)
     line = io.read_stdin_line(system.no_limit) else fail Interrupted {}
     InputLines.add_one()

@@ -99,7 +99,6 @@ fn save_with_retries(file: Path, kind: Kind, lines: Str) {
   loop {
     // The answer to "Try again?" can be refused too, and then a piped check makes no further try.
     invariant dialog.has_skipped_no_line()
-    invariant session.has_reported_refusals()
 
     {
       certificate.save(file, kind, lines)

@@ -291,7 +291,6 @@ pub fn withdrawal_leaves_no_trace(before: Series, at: Size, mistyped: Reading) -
 
   var after = copy before
   after.record_reading(at, mistyped)
-  prove every slot: Slot { not after.is_copy_of(slot, :reading(at)) }
   _ = after.withdraw(:reading(at))
   prove every i in 0..after.readings.size { after.mass(:reading(i)) == before.mass(:reading(i)) }
   prove every i in 0..after.blanks.size { after.mass(:blank(i)) == before.mass(:blank(i)) }

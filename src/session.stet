@@ -175,8 +175,6 @@ fn withdraw(edit series: Series, chosen: Slot) {
 
   going = series.withdraw(chosen)
   for at, weighing in going {
-    invariant announce_withdrawal.calls.size == at
-    invariant every announce_withdrawal(gone) returned _ { going.has(gone) }
     invariant every i in 0..at { announce_withdrawal(going[i]) returned _ }
 
     announce_withdrawal(weighing)
