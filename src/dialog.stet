@@ -126,7 +126,7 @@ pub fn confirm_after_output(question: Str) -> Bool {
   if not Terminal.is_terminal(:input) { return confirm_plainly(question) }
 
   // Ctrl-C is a signal here, and is caught so that it ends the check as it does in the editor.
-  (answer, _) = sockets.until_signal([:int], 5s, () => {
+  (answer, signal) = sockets.until_signal([:int], 5s, () => {
     _ = tasks.sleep(200ms)  // This lets the question come below the output.
     with Stdin = TypedAhead {} {
       some(confirm_plainly(question))
@@ -135,6 +135,7 @@ pub fn confirm_after_output(question: Str) -> Bool {
     }
   })
 
+  if signal is not none { fail Interrupted {} }
   answer else fail Interrupted {}
 }
 

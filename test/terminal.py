@@ -3,6 +3,7 @@
 import os
 import pty
 import select
+import signal
 import subprocess
 
 ANSWERS = "P-17 100 21.5 1013 50 99.6 -0.02 99.8 -0.02 99.7 -0.02 99.9 y "
@@ -15,6 +16,7 @@ class Terminal:
         self.shown = b""
         self.pid, self.fd = pty.fork()
         if self.pid == 0:
+            signal.signal(signal.SIGINT, signal.SIG_DFL)  # A background job starts with it ignored.
             os.execvpe("sh", ["sh", "-c", command], {**os.environ, "TERM": "xterm"})
 
     def type(self, answers):
