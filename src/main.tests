@@ -18,13 +18,62 @@ import ./textbook
 fn in_lab(scene: fn()) { scenarios.run(main, autostart: false, scene) }
 
 const setup = "P-17 100 21.5 1013 50"
-const good_series = "99.6 -0.02 99.8 -0.02 99.7 -0.02 99.9 y y"
-const low_series = "98 0 98 0 98 0 98 y y"
+
+// These are whole series at a test volume, and end with the yes that closes them.
+const at_100 = "99.6 -0.02 99.8 -0.02 99.7 -0.02 99.9 y"
+const at_50 = "50.31 -0.02 50.42 -0.03 50.36 -0.02 50.28 y"
+const at_30 = "30.68 -0.02 30.7 -0.02 30.66 -0.02 30.6904 y"  // This one is just over its limit.
+const at_10 = "10.35 -0.02 10.2 -0.01 10.5 -0.02 10.37 y"
+const low_at_100 = "98 0 98 0 98 0 98 y"
 
 // Puts each word on a line of its own.
 fn lines(answers: Str) -> Text { answers.replace(" ", "\n") + "\n" }
 
 fn check_four(answers: Str) -> CommandResult { run_command("--readings 4", input: lines(answers)) }
+
+// A whole piped check of four readings, for the tests that are about what becomes of its verdict.
+data ReadyCheck { options: Text, until_verdict: Text, verdict: Text }
+
+fn passing(kind: Kind, pipette: Str = "P-17") -> ReadyCheck {
+  until_verdict = match kind {
+    :fixed => lines("{pipette} 100 21.5 1013 50 {at_100}")
+    :variable => variable_input("100 10", "{at_100} {at_10}", pipette)
+  }
+
+  ReadyCheck { options: options_for(kind), until_verdict, verdict: "PASS" }
+}
+
+// The variable one is within its limits at its first and last volumes.
+fn failing(kind: Kind, pipette: Str = "P-17") -> ReadyCheck {
+  until_verdict = match kind {
+    :fixed => lines("{pipette} 100 21.5 1013 50 {low_at_100}")
+    :variable => variable_input("100 30 10", "{at_100} {at_30} {at_10}", pipette)
+  }
+
+  ReadyCheck { options: options_for(kind), until_verdict, verdict: "FAIL" }
+}
+
+table options_for(kind: Kind) -> Str {
+  :fixed    => "--readings 4"
+  :variable => "--variable --readings 4"
+}
+
+fn ReadyCheck.saved_in(self, file: Str) -> ReadyCheck {
+  ReadyCheck { ..self, options: "{@options} --certificates {file}" }
+}
+
+// Returns all of the answers, with a yes to the verdict.
+fn ReadyCheck.input(self) -> Text { "{@until_verdict}y\n" }
+
+fn ReadyCheck.run(self) -> CommandResult { run_command(@options, input: @input()) }
+
+// Answers everything up to the question about the verdict.
+fn ReadyCheck.start_until_verdict(self) -> HostProcess {
+  process = start_command(@options)
+  process.type_text(@until_verdict)
+  expect becomes_true(5s, () => process.stderr().contains("Confirm the verdict {@verdict}"))
+  process
+}
 
 // Types the answers at a terminal that shows the questions as plain lines.
 fn type_plainly(answers: [u8], readings: ReadingCount = 4) -> CommandResult {
@@ -45,10 +94,10 @@ fn good_report() -> Text {
 
 test "a good pipette passes, and a bad one fails" with scenarios {
   in_lab(() => {
-    good = check_four("{setup} {good_series}")
+    good = passing(:fixed).run()
     expect good.exit_code == 0 and good.stdout == good_report()
 
-    low = check_four("{setup} {low_series}")
+    low = failing(:fixed).run()
     expect low.exit_code == 1 and low.stdout.contains("FAIL")
   })
 }
@@ -370,7 +419,7 @@ test "a piped answer that's refused gets its hint" with scenarios {
     ("{setup} 99.6 0 99.6 0 99.6 0 99.6 y w", "Enter y or n."),
   )
   in_lab(() => {
-    result = check_four("{answers} {good_series}")
+    result = check_four("{answers} {at_100} y")
     expect_stop_at(answers.split(' ').count(), result)
     expect result.stderr.contains(hint)
   })
@@ -399,14 +448,14 @@ test "at a terminal, a refused answer is asked for again, and doesn't count" wit
 
 test "spaces and CR LF do no harm" with scenarios {
   in_lab(() => {
-    padded = lines("{setup} {good_series}").replace("\n", " \r\n\t")
+    padded = lines("{setup} {at_100} y").replace("\n", " \r\n\t")
     result = run_command("--readings 4", input: padded)
     expect result.exit_code == 0 and result.stdout == good_report()
   })
 }
 
 test "there's no verdict if the input ends early" with scenarios {
-  answers = "{setup} {good_series}".words().list()
+  answers = "{setup} {at_100} y".words().list()
   given = answers[..each(0..13)].join(" ")
   in_lab(() => {
     result = check_four(given)
@@ -602,10 +651,9 @@ fn certified(file: Str = "certificates.csv") -> List<Text> {
 
 test "each confirmed verdict adds a certificate" with scenarios {
   in_lab(() => {
-    expect check_four("{setup} {good_series}").exit_code == 0
-    expect check_four("P-18 100 21.5 1013 50 {low_series}").exit_code == 1
-    elsewhere = "--readings 4 --certificates other.csv"
-    expect run_command(elsewhere, input: lines("{setup} {low_series}")).exit_code == 1
+    expect passing(:fixed).run().exit_code == 0
+    expect failing(:fixed, "P-18").run().exit_code == 1
+    expect failing(:fixed).saved_in("other.csv").run().exit_code == 1
 
     expect certified() == ["pipette verdict", "P-17 PASS", "P-18 FAIL"]
     expect certified("other.csv") == ["pipette verdict", "P-17 FAIL"]
@@ -615,8 +663,8 @@ test "each confirmed verdict adds a certificate" with scenarios {
 // Expects that a check stops before its first question, and names the file and the reason.
 fn expect_refusal(file: Str, reason: Str) {
   before = scenarios.main_host().edit_disk(disk => copy disk.files)
-  option = if file == "certificates.csv" { "" } else { "--certificates {file}" }
-  result = run_command("--readings 4 {option}", input: lines("{setup} {good_series}"))
+  check = if file == "certificates.csv" { passing(:fixed) } else { passing(:fixed).saved_in(file) }
+  result = check.run()
   expect scenarios.main_host().edit_disk(disk => copy disk.files) == before
   expect result.exit_code == 3 and result.stdout == ""
   expect not result.stderr.contains("Pipette ID")
@@ -668,7 +716,7 @@ test "a file takes a certificate just if it's empty or its first line is the hea
       return expect_refusal("certificates.csv", wrong_header)
     }
 
-    expect check_four("{setup} {good_series}").exit_code == 0
+    expect passing(:fixed).run().exit_code == 0
     after = scenarios.read_file_bytes("certificates.csv") else panic("it was just saved")
     expect after.starts_with(before)
     rows = after.utf8_lossy().lines()
@@ -712,21 +760,21 @@ test "a spreadsheet's file is added to" with scenarios {
     + "PASS\r\n"
   in_lab(() => {
     scenarios.write_file("certificates.csv", before)
-    expect check_four("{setup} {low_series}").exit_code == 1
+    expect failing(:fixed).run().exit_code == 1
     expect certified() == ["pipette verdict", "P-17 PASS", "P-17 FAIL"]
   })
 }
 
 test "a missing file is made only by a save, and a link leads to it" with scenarios {
   file = each("lab/new.csv", "link.csv")
-  command = "--readings 4 --certificates {file}"
+  check = passing(:fixed).saved_in(file)
   in_lab(() => {
     scenarios.write_file("lab/notes.txt", "")
     scenarios.main_host().run_function(() => file_details.make_symlink("lab/new.csv", "link.csv"))
-    expect run_command(command, input: lines(setup)).stderr.contains("Reading 1 of 4")
+    expect run_command(check.options, input: lines(setup)).stderr.contains("Reading 1 of 4")
     expect read_file("lab/new.csv") is none
 
-    expect run_command(command, input: lines("{setup} {good_series}")).exit_code == 0
+    expect check.run().exit_code == 0
     expect certified("lab/new.csv") == ["pipette verdict", "P-17 PASS"]
   })
 }
@@ -777,17 +825,9 @@ test "any certificate says what its report showed" (bench: FixedBench, withdrawa
   })
 }
 
-// Answers everything up to the question about the verdict.
-fn start_until_verdict() -> HostProcess {
-  process = start_command("--readings 4")
-  process.type_text(lines("{setup} {good_series.trim_suffix(" y")}"))
-  expect becomes_true(5s, () => process.stderr().contains("Confirm the verdict"))
-  process
-}
-
 test "a certificate's time is when its verdict was confirmed" with scenarios {
   in_lab(() => {
-    process = start_until_verdict()
+    process = passing(:fixed).start_until_verdict()
     scenarios.wait(1h)
     confirmed = Clock.now()
     process.type_text("y\n")
@@ -803,7 +843,7 @@ test "if the report can't be printed, its verdict isn't offered or saved" with s
   in_lab(() => {
     process = start_command("--readings 4", has_piped_output: true)
     process.close_output()
-    process.type_text(lines("{setup} {good_series}"))
+    process.type_text(lines("{setup} {at_100} y"))
     expect process.wait_for_exit(5s) == 3
     expect not process.stderr().contains("Confirm the verdict")
     expect read_file("certificates.csv") is none
@@ -813,7 +853,7 @@ test "if the report can't be printed, its verdict isn't offered or saved" with s
 test "a verdict that isn't confirmed isn't saved" with scenarios {
   answer = each("n", "", "w")
   in_lab(() => {
-    result = check_four("{setup} {good_series.trim_suffix("y")}{answer}")
+    result = check_four("{setup} {at_100} {answer}")
     expect result.exit_code == 3 and result.stdout == good_report()
     expect read_file("certificates.csv") is none
   })
@@ -822,7 +862,7 @@ test "a verdict that isn't confirmed isn't saved" with scenarios {
 test "a save that fails shows the certificate, and can be given up" with scenarios {
   in_lab(() => {
     set_disk_fault(:full)
-    result = check_four("{setup} {good_series} n")
+    result = check_four("{setup} {at_100} y n")
     expect result.exit_code == 3 and result.stderr.contains(",0.130,0.3,PASS")
     expect certified().is_empty()
   })
@@ -831,7 +871,7 @@ test "a save that fails shows the certificate, and can be given up" with scenari
 test "a piped answer that's refused after a failed save ends the tries" with scenarios {
   in_lab(() => {
     set_disk_fault(:full)
-    result = check_four("{setup} {good_series} oops y")
+    result = check_four("{setup} {at_100} y oops y")
     expect_stop_at(15, result)
     expect result.stderr.count("couldn't be saved") == 1
   })
@@ -840,8 +880,8 @@ test "a piped answer that's refused after a failed save ends the tries" with sce
 test "a save that fails can be tried again" with scenarios {
   in_lab(() => {
     set_disk_fault(:full)
-    process = start_command("--readings 4")
-    process.type_text(lines("{setup} {good_series}"))
+    process = passing(:fixed).start_until_verdict()
+    process.type_text("y\n")
     expect becomes_true(5s, () => process.stderr().contains("couldn't be saved"))
 
     set_disk_fault(:ok)
@@ -862,10 +902,10 @@ fn while_locked<R: Owned>(scene: fn() -> R) -> R {
 test "a file that's locked for ten seconds shows the line, and a second try saves it"
     with scenarios {
   in_lab(() => {
-    expect check_four("P-1 100 21.5 1013 50 {low_series}").exit_code == 1
+    expect failing(:fixed, "P-1").run().exit_code == 1
     before = read_file("certificates.csv") else panic("it was just saved")
 
-    process = start_until_verdict()
+    process = passing(:fixed).start_until_verdict()
     while_locked(() => {
       process.type_text("y\n")
       scenarios.wait(9.9s)
@@ -889,7 +929,7 @@ test "a file that's locked for ten seconds shows the line, and a second try save
 
 test "a file that's locked for less than ten seconds is waited for" with scenarios {
   in_lab(() => {
-    process = start_until_verdict()
+    process = passing(:fixed).start_until_verdict()
     while_locked(() => {
       process.type_text("y\n")
       expect process.wait_for_exit(9.5s) is none
@@ -903,7 +943,7 @@ test "a file that's locked for less than ten seconds is waited for" with scenari
 
 test "a file that stays locked can be tried again and again, and then given up" with scenarios {
   in_lab(() => {
-    process = start_until_verdict()
+    process = passing(:fixed).start_until_verdict()
     while_locked(() => {
       process.type_text("y\ny\ny\nn\n")
       expect process.wait_for_exit(1m) == 3
@@ -920,21 +960,21 @@ test "two benches can share a file" with scenarios {
       "--readings 4",
       "--readings 4",
       busy: ["busy"],  // A save gives up if the file stays locked for ten seconds.
-      first_input: lines("P-1 100 21.5 1013 50 {good_series}"),
-      second_input: lines("P-2 100 21.5 1013 50 {good_series}"),
+      first_input: passing(:fixed, "P-1").input(),
+      second_input: passing(:fixed, "P-2").input(),
     )
   )
 }
 
 test "a crash or a failing disk harms no other certificate" with scenarios {
   in_lab(() => {
-    expect check_four("P-1 100 21.5 1013 50 {low_series}").exit_code == 1
+    expect failing(:fixed, "P-1").run().exit_code == 1
     before = read_file("certificates.csv") else panic("it was just saved")
 
     var exit_code: Int? = none
-    simulate(() => { exit_code = check_four("{setup} {good_series}").exit_code })
+    simulate(() => { exit_code = passing(:fixed).run().exit_code })
     scenarios.power_loss()
-    expect check_four("P-3 100 21.5 1013 50 {low_series}").exit_code == 1
+    expect failing(:fixed, "P-3").run().exit_code == 1
 
     expect scenarios.read_file_bytes("certificates.csv")?.starts_with(before) == true
     expect certified().last() == "P-3 FAIL"
@@ -946,7 +986,7 @@ test "a crash or a failing disk harms no other certificate" with scenarios {
 test "a cut header is refused, and a cut line has no verdict and doesn't spoil the next"
     with scenarios {
   in_lab(() => {
-    expect check_four("Größe-BYPASS 100 21.5 1013 50 {low_series}").exit_code == 1
+    expect failing(:fixed, "Größe-BYPASS").run().exit_code == 1
     whole = scenarios.read_file_bytes("certificates.csv") else panic("it was just saved")
 
     for size in 1..whole.size - 1 {
@@ -956,7 +996,7 @@ test "a cut header is refused, and a cut line has no verdict and doesn't spoil t
         continue
       }
 
-      expect check_four("{setup} {good_series}").exit_code == 0
+      expect passing(:fixed).run().exit_code == 0
 
       after = scenarios.read_file_bytes("certificates.csv") else panic("it was just saved")
       expect after.starts_with(whole[..size])
@@ -1130,11 +1170,11 @@ test "a dumb terminal gets plain lines" with scenarios {
 
 test "piped answers are used even where there's a terminal" with scenarios {
   in_lab(() => {
-    slip = lines("{setup} oops {good_series}")
+    slip = lines("{setup} oops {at_100} y")
     refused = start_command("--readings 4", piped_input: slip.bytes, has_terminal: true)
     expect refused.wait_for_exit(5s) == 3 and certified().is_empty()
 
-    answers = lines("{setup} {good_series}")
+    answers = lines("{setup} {at_100} y")
     process = start_command("--readings 4", piped_input: answers.bytes, has_terminal: true)
     expect process.wait_for_exit(5s) == 0
   })
@@ -1142,10 +1182,6 @@ test "piped answers are used even where there's a terminal" with scenarios {
 
 // The rest of these tests are of a variable pipette.
 
-const at_100 = "99.6 -0.02 99.8 -0.02 99.7 -0.02 99.9 y"
-const at_50 = "50.31 -0.02 50.42 -0.03 50.36 -0.02 50.28 y"
-const at_30 = "30.68 -0.02 30.7 -0.02 30.66 -0.02 30.6904 y"  // This one is just over its limit.
-const at_10 = "10.35 -0.02 10.2 -0.01 10.5 -0.02 10.37 y"
 const variable_file = "variable-certificates.csv"
 
 const variable_header = "time,pipette,nominal_ul,test,tests,test_ul,temperature_c,pressure_hpa,"
@@ -1153,8 +1189,8 @@ const variable_header = "time,pipette,nominal_ul,test,tests,test_ul,temperature_
   + "systematic_limit_percent,cv_percent,cv_limit_percent,result,verdict"
 
 // Returns the input for a 100 µL pipette. `answers` are those after the conditions.
-fn variable_input(volumes: Str, answers: Str) -> Text {
-  "P-17\n100\n{volumes}\n{lines("21.5 1013 50 {answers}")}"
+fn variable_input(volumes: Str, answers: Str, pipette: Str = "P-17") -> Text {
+  "{pipette}\n100\n{volumes}\n{lines("21.5 1013 50 {answers}")}"
 }
 
 fn check_variable(volumes: Str, answers: Str, options: Str = "") -> CommandResult {
@@ -1277,7 +1313,7 @@ test "each series is told its volume, and each reading's question names it" with
 
 test "a fixed check asks for no test volumes, and names none" with scenarios {
   in_lab(() => {
-    asked = check_four("{setup} {good_series}").stderr
+    asked = passing(:fixed).run().stderr
     expect asked.contains("Nominal volume (µL): Water temperature")
     expect asked.contains("mistyped weighing.\n\nReading 1 of 4 (mg): ")
     expect read_file(variable_file) is none
@@ -1509,33 +1545,22 @@ test "on a terminal, test volumes are asked for again, and the menu has only the
   })
 }
 
-const failing_answers = "{at_100} {at_30} {at_10} y"
-
 const failing_lines: List<Text> = [
   "P-17 100 within FAIL",
   "P-17 30 OVER FAIL",
   "P-17 10 within FAIL",
 ]
 
-fn failing_input(pipette: Str = "P-17") -> Text {
-  variable_input("100 30 10", failing_answers).replace("P-17", pipette)
-}
-
-fn check_failing(pipette: Str = "P-17") -> CommandResult {
-  run_command("--variable --readings 4", input: failing_input(pipette))
-}
-
 test "each kind of check refuses the other kind's file" with scenarios {
   in_lab(() => {
-    fixed = "--readings 4 --certificates bench-2.csv"
-    expect run_command(fixed, input: lines("{setup} {good_series}")).exit_code == 0
+    expect passing(:fixed).saved_in("bench-2.csv").run().exit_code == 0
     before = read_file("bench-2.csv")
     result = check_variable("100 50 10", "{at_100} {at_50} {at_10} y", "--certificates bench-2.csv")
     expect result.exit_code == 3 and result.stdout == "" and read_file("bench-2.csv") == before
     expect result.stderr.contains("\"bench-2.csv\": {wrong_header}")
     expect not result.stderr.contains("Pipette ID")
 
-    expect check_failing().exit_code == 1
+    expect failing(:variable).run().exit_code == 1
     expect_refusal(variable_file, wrong_header)
   })
 }
@@ -1544,7 +1569,7 @@ test "a variable check adds to the file that's named, as a spreadsheet left it" 
   before = each("", variable_header, "\u{feff}{variable_header}\r\n")
   in_lab(() => {
     scenarios.write_file("lab.csv", before)
-    expect check_variable("100 30 10", failing_answers, "--certificates lab.csv").exit_code == 1
+    expect failing(:variable).saved_in("lab.csv").run().exit_code == 1
     saved = (read_file("lab.csv") else "").trim_prefix("\u{feff}").lines().map(line => Text(line))
     expect saved.size == 4 and saved[0] == variable_header and read_file(variable_file) is none
   })
@@ -1561,8 +1586,8 @@ test "a variable save that fails shows every line, and a second try saves just t
     with scenarios {
   in_lab(() => {
     set_disk_fault(:full)
-    process = start_command("--variable --readings 4")
-    process.type_text(failing_input())
+    process = failing(:variable).start_until_verdict()
+    process.type_text("y\n")
     expect becomes_true(5s, () => process.stderr().contains("Try again?"))
     offered = process.stderr().lines().filter_map(line => {
       if line.contains(",P-17,") { "{line}\n" } else { none }
@@ -1583,19 +1608,19 @@ test "no other bench's lines come between those of a variable check" with scenar
       "--variable --readings 4",
       "--variable --readings 4",
       busy: ["busy"],
-      first_input: failing_input("P-1"),
-      second_input: variable_input("100 10", "{at_100} {at_10} y"),
+      first_input: failing(:variable, "P-1").input(),
+      second_input: passing(:variable).input(),
     )
   )
 }
 
 test "a crash or a failing disk leaves no PASS for a variable pipette that failed" with scenarios {
   in_lab(() => {
-    expect check_failing("P-1").exit_code == 1
+    expect failing(:variable, "P-1").run().exit_code == 1
     before = read_file(variable_file) else panic("it was just saved")
 
     var exit_code: Int? = none
-    simulate(() => { exit_code = check_failing().exit_code })
+    simulate(() => { exit_code = failing(:variable).run().exit_code })
     scenarios.power_loss()
 
     after = scenarios.read_file_bytes(variable_file) else panic("it was saved before")
@@ -1607,13 +1632,12 @@ test "a crash or a failing disk leaves no PASS for a variable pipette that faile
 // Its first and last volumes are within their limits.
 test "wherever a failed pipette's lines are cut, none says PASS or spoils the next" with scenarios {
   in_lab(() => {
-    expect check_failing().exit_code == 1
+    expect failing(:variable).run().exit_code == 1
     whole = read_file(variable_file) else panic("it was just saved")
 
     for size in variable_header.size..whole.size {
       scenarios.write_file(variable_file, whole[..size])
-      input = variable_input("100 10", "{at_100} {at_10} y").replace("P-17", "P-2")
-      expect run_command("--variable --readings 4", input).exit_code == 0
+      expect passing(:variable, "P-2").run().exit_code == 0
 
       expect read_file(variable_file)?.starts_with(whole[..size]) == true
       passes = variable_rows().filter(cells => cells.any(cell => cell.contains("PASS")))
@@ -1975,29 +1999,6 @@ table header_of(kind: Kind) -> Str {
   :variable => variable_header
 }
 
-// Returns the options and the input of a check that ends in a FAIL, for lab.csv.
-fn failing_check(kind: Kind) -> (Text, Text) {
-  options = "--readings 4 --certificates lab.csv"
-  match kind {
-    :fixed => (options, lines("{setup} {low_series}"))
-    :variable => ("{options} --variable", failing_input())
-  }
-}
-
-fn run_failing(kind: Kind) -> CommandResult {
-  (options, input) = failing_check(kind)
-  run_command(options, input)
-}
-
-// Answers everything up to the question about the verdict.
-fn start_failing(kind: Kind) -> HostProcess {
-  (options, input) = failing_check(kind)
-  process = start_command(options)
-  process.type_text(input.trim_suffix("y\n"))
-  expect becomes_true(5s, () => process.stderr().contains("Confirm the verdict FAIL"))
-  process
-}
-
 // Expects that each of two tries is refused, with the reason and the lines, and changes nothing.
 fn expect_refused_saves(process: HostProcess) {
   before = scenarios.read_file_bytes("lab.csv")
@@ -2010,8 +2011,8 @@ fn expect_refused_saves(process: HostProcess) {
 test "if both kinds of check start on one new file, the second to save is refused" with scenarios {
   (first_kind, second_kind): (Kind, Kind) = each((:fixed, :variable), (:variable, :fixed))
   in_lab(() => {
-    first = start_failing(first_kind)
-    second = start_failing(second_kind)
+    first = failing(first_kind).saved_in("lab.csv").start_until_verdict()
+    second = failing(second_kind).saved_in("lab.csv").start_until_verdict()
     first.type_text("y\n")
     expect first.wait_for_exit(5s) == 1
 
@@ -2023,7 +2024,7 @@ test "if both kinds of check start on one new file, the second to save is refuse
 
 test "a file that's replaced during a check is refused until it's put right" with scenarios {
   in_lab(() => {
-    process = start_failing(:fixed)
+    process = failing(:fixed).saved_in("lab.csv").start_until_verdict()
     scenarios.write_file("lab.csv", "item,count\ntips,960\n")
     expect_refused_saves(process)
 
@@ -2043,9 +2044,11 @@ test "a save refuses just the files that would be refused at the start" (
   mark = if has_mark { "\u{feff}" } else { "" }
   contents = concat([mark, damage.header(header_of(found)), each("", "\n", "\r\nP-1,")])
   in_lab(() => {
-    process = start_failing(kind)
+    process = failing(kind).saved_in("lab.csv").start_until_verdict()
     scenarios.write_file("lab.csv", contents)
-    if run_failing(kind).exit_code == 3 { return expect_refused_saves(process) }
+    if failing(kind).saved_in("lab.csv").run().exit_code == 3 {
+      return expect_refused_saves(process)
+    }
 
     expected = read_file("lab.csv") else panic("it was just saved")
     scenarios.write_file("lab.csv", contents)
@@ -2069,8 +2072,12 @@ test "whenever the other kind saves, only one of the two gets the file" with sce
   (kind, other): (Kind, Kind) = each((:fixed, :variable), (:variable, :fixed))
   operation = each(1..=last_file_operation)
   in_lab(() => {
-    (first, second) =
-      sim.pause_at_file_operation(operation, 1m, () => run_failing(kind), _ => run_failing(other))
+    (first, second) = sim.pause_at_file_operation(
+      operation,
+      1m,
+      () => failing(kind).saved_in("lab.csv").run(),
+      _ => failing(other).saved_in("lab.csv").run(),
+    )
     if operation == last_file_operation { expect second is none }
 
     other_code = second?.exit_code else 3
@@ -2085,12 +2092,14 @@ test "whenever another CSV takes the file's place, it's left untouched" with sce
   operation = each(1..=last_file_operation)
   in_lab(() => {
     scenarios.write_file("stock.csv", stock)
-    if not is_new { expect run_failing(:fixed).exit_code == 1 }
+    if not is_new {
+      expect failing(:fixed).saved_in("lab.csv").run().exit_code == 1
+    }
 
     (_, replaced) = sim.pause_at_file_operation(
       operation,
       1m,
-      () => run_failing(:fixed),
+      () => failing(:fixed).saved_in("lab.csv").run(),
       _ => scenarios.main_host().run_function(() => io.rename("stock.csv", "lab.csv")),
     )
     if operation == last_file_operation { expect replaced is none }
@@ -2115,14 +2124,14 @@ test "on a terminal, an ID or a reading in Latin-1 is refused and asked for agai
     press(process, "\r", not_utf8)
     press(process, "P-Ä1\r100\r21.5\r1013\r50\r", "Reading 1 of 4")
     process.type_bytes(if is_pasted { pasted(reading) } else { reading })
-    press(process, "\r{good_series} ".replace(" ", "\r"), "The certificate is saved")
+    press(process, "\r{at_100} y ".replace(" ", "\r"), "The certificate is saved")
     expect process.wait_for_exit(5s) == 0 and process.terminal_output().count(not_utf8) == 2
     expect certified() == ["pipette verdict", "P-Ä1 PASS"]
   })
 }
 
 // The answers to every kind of question that the line editor asks.
-const every_typed_question = "{setup} 9.6 w r1 y 99.6 {good_series.trim_prefix("99.6 ")}"
+const every_typed_question = "{setup} 9.6 w r1 y {at_100} y"
 
 type HighByte = u8 where it >= 0x80
 type HighBytes = List<HighByte> where 1 <= it.size <= 4
@@ -2176,7 +2185,7 @@ test "an ID in UTF-8 is certified as it was sent, even a byte at a time" with sc
       scenarios.wait(20ms)
     }
 
-    press(process, "{setup.trim_prefix("P-17")} {good_series} ".replace(" ", "\r"), "is saved")
+    press(process, "{setup.trim_prefix("P-17")} {at_100} y ".replace(" ", "\r"), "is saved")
     expect certified() == ["pipette verdict", "{id} PASS"]
   })
 }
@@ -2198,7 +2207,7 @@ test "a paste of several lines that isn't UTF-8 is refused once, and answers not
   in_lab(() => {
     process = start_command("--readings 4", has_terminal: true)
     process.type_bytes(pasted(concat([padding, [0xc4], "\rP-1\r100\r"])))
-    press(process, "\r{setup} {good_series} ".replace(" ", "\r"), "The certificate is saved")
+    press(process, "\r{setup} {at_100} y ".replace(" ", "\r"), "The certificate is saved")
     expect process.terminal_output().count(not_utf8) == 1
     expect certified() == ["pipette verdict", "P-17 PASS"]
   })
