@@ -77,8 +77,8 @@ fn ReadyCheck.start_until_verdict(self) -> HostProcess {
 
 // Types the answers at a terminal that shows the questions as plain lines.
 fn type_plainly(answers: [u8], readings: ReadingCount = 4) -> CommandResult {
-  process =
-    start_command("TERM=dumb --readings {readings}", has_piped_output: true, has_terminal: true)
+  options = "TERM=dumb --readings {readings}"
+  process = start_on_terminal(options, has_piped_output: true, types_ahead: true)
   process.type_bytes(answers)
   exit_code = process.wait_for_exit(1m) else panic("it's waiting for another answer")
   CommandResult {
@@ -1019,10 +1019,19 @@ fn press(process: HostProcess, keys: Str, expected: Str, rows: tui.Dimension = 2
   expect becomes_true(5s, () => screen(process, rows).contains(expected))
 }
 
-fn start_on_terminal(variables: Str = "") -> HostProcess {
-  process = start_command("{variables} --readings 4", has_terminal: true)
-  press(process, "", "Pipette ID:")
-  press(process, "P-17\r100\r21.5\r1013\r50\r", "Reading 1 of 4")
+// Presses Enter after each word.
+fn keystrokes(answers: Str) -> Text { answers.replace(" ", "\r") + "\r" }
+
+// Starts a check on a terminal, and waits for its first question unless the test will type ahead.
+fn start_on_terminal(
+  options: Str = "--readings 4",
+  has_piped_output: Bool = false,
+  rows: tui.Dimension = 24,
+  types_ahead: Bool = false,
+) -> HostProcess {
+  process = start_command(options, has_piped_output: has_piped_output, has_terminal: true)
+  if rows != 24 { process.resize(80, rows) }
+  if not types_ahead { press(process, "", "Pipette ID:", rows) }
   process
 }
 
@@ -1030,6 +1039,7 @@ test "on a terminal, a weighing is withdrawn from a menu" with scenarios {
   request = each("w", "n")
   in_lab(() => {
     process = start_on_terminal()
+    press(process, keystrokes(setup), "Reading 1 of 4")
     press(process, "996\r-2\r", "Enter 0 or a loss of up to 1 mg")
     press(process, "-0.02\rw\r", "Withdraw which weighing?")
     press(process, "\u{1b}[A\ry\r", "Reading 1: 996 mg is withdrawn.")
@@ -1056,9 +1066,8 @@ fn name_at_cursor(process: HostProcess, rows: tui.Dimension) -> Text? {
 test "the masses of ten readings and their blanks are all in view above the menu" with scenarios {
   row = good_row(10)
   in_lab(() => {
-    process = start_command("", has_terminal: true)
-    press(process, "", "Pipette ID:")
-    press(process, "{setup} {row.join(" ")} w ".replace(" ", "\r"), "> Reading 10")
+    process = start_on_terminal("")
+    press(process, keystrokes("{setup} {row.join(" ")} w"), "> Reading 10")
     for position, mass in row {
       expect screen(process).contains("{name_at(position)}: {mass} mg")
     }
@@ -1081,10 +1090,8 @@ test "a menu that's taller than the terminal withdraws the line at its cursor" w
   mistyped = mistyped_at(row, position)
   name = name_at(position)
   in_lab(() => {
-    process = start_command("", has_piped_output: true, has_terminal: true)
-    process.resize(80, rows)
-    press(process, "", "Pipette ID:", rows)
-    press(process, "{setup} {mistyped.join(" ")} n ".replace(" ", "\r"), "Withdraw which", rows)
+    process = start_on_terminal("", has_piped_output: true, rows: rows)
+    press(process, keystrokes("{setup} {mistyped.join(" ")} n"), "Withdraw which", rows)
     process.type_text(keys)
     expect becomes_true(5s, () => name_at_cursor(process, rows) == name)
     press(process, "\r", "Withdraw {name}: {mistyped[position]} mg?", rows)
@@ -1101,9 +1108,8 @@ test "a menu that's taller than the terminal withdraws the line at its cursor" w
 test "typing a reading's name in the menu doesn't pick one whose mass has that number"
     with scenarios {
   in_lab(() => {
-    process = start_command("", has_terminal: true)
-    press(process, "", "Pipette ID:")
-    press(process, "{setup} {"99.7 0 ".repeat(8)}99.07 w ".replace(" ", "\r"), "Withdraw which")
+    process = start_on_terminal("")
+    press(process, keystrokes("{setup} {"99.7 0 ".repeat(8)}99.07 w"), "Withdraw which")
     press(process, "reading 9\ry\r", "is withdrawn.")
     expect screen(process).contains("Reading 9: 99.07 mg is withdrawn.")
   })
@@ -1122,10 +1128,9 @@ test "typing any weighing's name or code withdraws it, whatever the masses look 
     at => "{["", "-"][at % 2]}{if at == position { "77.7777" } else { "{position / 2 + 1}" }}",
   )
   in_lab(() => {
-    process = start_command("--readings {readings}", has_terminal: true)
-    press(process, "", "Pipette ID:")
+    process = start_on_terminal("--readings {readings}")
     press(process, "P-17\r20000\r21.5\r1013\r50\r", "Reading 1 of")  // It allows such blanks.
-    press(process, "{row.join(" ")} w ".replace(" ", "\r"), "Withdraw which")
+    press(process, keystrokes("{row.join(" ")} w"), "Withdraw which")
     press(process, "{keys}\ry\r", "is withdrawn.")
     expect screen(process).contains("{name}: {row[position]} mg is withdrawn.")
   })
@@ -1134,6 +1139,7 @@ test "typing any weighing's name or code withdraws it, whatever the masses look 
 test "Esc leaves the menu with nothing withdrawn" with scenarios {
   in_lab(() => {
     process = start_on_terminal()
+    press(process, keystrokes(setup), "Reading 1 of 4")
     press(process, "99.6\rw\r", "Withdraw which weighing?")
     press(process, "\u{1b}", "")
     scenarios.wait(1s)
@@ -1152,6 +1158,7 @@ test "Ctrl-C and Ctrl-D stop without a certificate" with scenarios {
   )
   in_lab(() => {
     process = start_on_terminal()
+    press(process, keystrokes(setup), "Reading 1 of 4")
     press(process, keys, question)
     press(process, key, "stopped without saving a certificate")
     expect process.wait_for_exit(5s) == 3
@@ -1161,7 +1168,8 @@ test "Ctrl-C and Ctrl-D stop without a certificate" with scenarios {
 
 test "a dumb terminal gets plain lines" with scenarios {
   in_lab(() => {
-    process = start_on_terminal("TERM=dumb")
+    process = start_on_terminal("TERM=dumb --readings 4")
+    press(process, keystrokes(setup), "Reading 1 of 4")
     press(process, "99.6\rw\r", "r1   Reading 1: 99.6 mg")
     process.close_input()
     expect process.wait_for_exit(5s) == 3
@@ -1528,16 +1536,15 @@ test "each series needs ten readings unless the command says otherwise" with sce
 test "on a terminal, test volumes are asked for again, and the menu has only the open series"
     with scenarios {
   in_lab(() => {
-    process = start_command("--variable --readings 4", has_terminal: true)
-    press(process, "", "Pipette ID:")
+    process = start_on_terminal("--variable --readings 4")
     press(process, "P-17\r100\r50 10\r", "Enter 2 to 5 different volumes")
     press(process, "100 10\r21.5\r1013\r50\r", "Reading 1 of 4 at 100 µL")
-    press(process, "{at_100} ".replace(" ", "\r"), "set the pipette to 10 µL")
+    press(process, keystrokes(at_100), "set the pipette to 10 µL")
     press(process, "99.9\rw\r", "> Reading 1")
     expect not screen(process).contains("Reading 4:")
 
     press(process, "\ry\r", "Reading 1: 99.9 mg is withdrawn.")
-    press(process, "{at_10} ".replace(" ", "\r"), "Confirm the verdict PASS")
+    press(process, keystrokes(at_10), "Confirm the verdict PASS")
     press(process, "y\r", "The certificate is saved in variable-certificates.csv.")
     expect process.wait_for_exit(5s) == 0
     expect variable_rows().map(cells => (cells[10], cells[13]))
@@ -1858,6 +1865,7 @@ test "a certificate is the same whether its masses were repeated or typed" with 
 test "on a terminal, s passes over a refused answer, and picks nothing in the menu" with scenarios {
   in_lab(() => {
     process = start_on_terminal()
+    press(process, keystrokes(setup), "Reading 1 of 4")
     press(process, "s\r", "There's nothing to repeat.")
     press(process, "99.6\r-0.02\r-99.8\r", "Enter a mass from 0 to 100000")
     press(process, " Same \r", "Taken as 99.6 mg.")
@@ -2118,13 +2126,12 @@ test "on a terminal, an ID or a reading in Latin-1 is refused and asked for agai
   id = concat(["P-", [0xc4], "1"])
   reading = concat(["99", [0xb7], "6"])
   in_lab(() => {
-    process = start_command("--readings 4", has_terminal: true)
-    press(process, "", "Pipette ID:")
+    process = start_on_terminal()
     process.type_bytes(if is_pasted { pasted(id) } else { id })
     press(process, "\r", not_utf8)
     press(process, "P-Ä1\r100\r21.5\r1013\r50\r", "Reading 1 of 4")
     process.type_bytes(if is_pasted { pasted(reading) } else { reading })
-    press(process, "\r{at_100} y ".replace(" ", "\r"), "The certificate is saved")
+    press(process, "\r" + keystrokes("{at_100} y"), "The certificate is saved")
     expect process.wait_for_exit(5s) == 0 and process.terminal_output().count(not_utf8) == 2
     expect certified() == ["pipette verdict", "P-Ä1 PASS"]
   })
@@ -2144,7 +2151,7 @@ fn expect_slip_refused(question: Size, bytes: [u8], at: Size?, is_pasted: Bool) 
   cut = at.map(position => position % (answer.size + 1))
   slip = if cut is some(i) { concat([answer[..i], bytes, answer[i..]]) } else { copy bytes }
   in_lab(() => {
-    process = start_command("--readings 4", has_terminal: true)
+    process = start_on_terminal(types_ahead: true)
     for before in answers[..question] { process.type_text("{before}\r") }
     scenarios.wait(1s)
     process.type_bytes(if is_pasted { pasted(slip) } else { slip })
@@ -2179,13 +2186,13 @@ test "an ID in UTF-8 is certified as it was sent, even a byte at a time" with sc
   id = each("P-Ä1", "移液器-7", "P-🧪", "P-\u{fffd}")
   is_pasted = each(false, true)
   in_lab(() => {
-    process = start_command("--readings 4", has_terminal: true)
+    process = start_on_terminal(types_ahead: true)
     for byte in if is_pasted { pasted(id) } else { copy id.bytes } {
       process.type_bytes([byte])
       scenarios.wait(20ms)
     }
 
-    press(process, "{setup.trim_prefix("P-17")} {at_100} y ".replace(" ", "\r"), "is saved")
+    press(process, keystrokes("{setup.trim_prefix("P-17")} {at_100} y"), "is saved")
     expect certified() == ["pipette verdict", "{id} PASS"]
   })
 }
@@ -2193,7 +2200,7 @@ test "an ID in UTF-8 is certified as it was sent, even a byte at a time" with sc
 // These two are İ in UTF-8, but the editor gives up on the first before the second comes.
 test "two Latin-1 letters aren't lost because together they look like UTF-8" with scenarios {
   in_lab(() => {
-    process = start_command("--readings 4", has_terminal: true)
+    process = start_on_terminal(types_ahead: true)
     process.type_bytes(concat(["P-", [0xc4]]))
     scenarios.wait(2s)
     process.type_bytes([0xb0])
@@ -2205,9 +2212,9 @@ test "a paste of several lines that isn't UTF-8 is refused once, and answers not
     with scenarios {
   padding = "P".repeat(each(0..6))
   in_lab(() => {
-    process = start_command("--readings 4", has_terminal: true)
+    process = start_on_terminal(types_ahead: true)
     process.type_bytes(pasted(concat([padding, [0xc4], "\rP-1\r100\r"])))
-    press(process, "\r{setup} {at_100} y ".replace(" ", "\r"), "The certificate is saved")
+    press(process, "\r" + keystrokes("{setup} {at_100} y"), "The certificate is saved")
     expect process.terminal_output().count(not_utf8) == 1
     expect certified() == ["pipette verdict", "P-17 PASS"]
   })
@@ -2216,6 +2223,7 @@ test "a paste of several lines that isn't UTF-8 is refused once, and answers not
 test "Esc and Ctrl-C still work after a byte that isn't UTF-8" with scenarios {
   in_lab(() => {
     process = start_on_terminal()
+    press(process, keystrokes(setup), "Reading 1 of 4")
     press(process, "99.6\rw\r", "Withdraw which weighing?")
     process.type_bytes([0xb7, 0x1b])
     scenarios.wait(1s)
@@ -2227,20 +2235,13 @@ test "Esc and Ctrl-C still work after a byte that isn't UTF-8" with scenarios {
 
 // These tests are of the question that follows a pick in the menu that has a cursor.
 
-// Enters a row of ten readings on a terminal, and waits for the question about closing it.
-fn start_with_row(row: [Text]) -> HostProcess {
-  process = start_command("", has_terminal: true)
-  press(process, "", "Pipette ID:")
-  press(process, "{setup} {row.join(" ")} ".replace(" ", "\r"), "Close the series?")
-  process
-}
-
 test "the menu's closest match isn't withdrawn unless it's the one that was meant" with scenarios {
   row = good_row(10)
   (keys, question) =
     each(("r1", "Withdraw Reading 10: {row[18]} mg?"), ("n", "Withdraw Blank 1: {row[1]} mg?"))
   in_lab(() => {
-    process = start_with_row(row)
+    process = start_on_terminal("")
+    press(process, keystrokes("{setup} {row.join(" ")}"), "Close the series?")
     press(process, "w\rr1\r", "Withdraw Reading 1: {row[0]} mg?")
     press(process, "y\r", "Reading 1: {row[0]} mg is withdrawn.")
     press(process, "w\r{keys}\r", question)
@@ -2258,6 +2259,7 @@ test "the question names the copies that would go, and Enter doesn't answer it" 
   )
   in_lab(() => {
     process = start_on_terminal()
+    press(process, keystrokes(setup), "Reading 1 of 4")
     press(process, "99.6\r-0.02\r99.6\rs\rs\rs\rw\r{code}\r", question)
     process.type_text("\r")
     scenarios.wait(1s)
@@ -2272,9 +2274,8 @@ test "on a terminal, the verdict of a piped report takes a plain line" with scen
   (keys, exit_code) = each(("\ry\r", 0), ("n\r", 3))
   is_typed_ahead = each(false, true)
   in_lab(() => {
-    process = start_command("--readings 4", has_piped_output: true, has_terminal: true)
-    press(process, "", "Pipette ID:")
-    answers = "{setup} {at_100} ".replace(" ", "\r")
+    process = start_on_terminal(has_piped_output: true)
+    answers = keystrokes("{setup} {at_100}")
     press(process, if is_typed_ahead { answers + keys } else { answers }, "Confirm the verdict")
     if not is_typed_ahead { process.type_text(keys) }
 
