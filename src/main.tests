@@ -88,6 +88,11 @@ fn type_plainly(answers: [u8], readings: ReadingCount = 4) -> CommandResult {
   }
 }
 
+// Returns a fixed check's report as it would be after this many withdrawals.
+fn with_withdrawals(printed: Str, count: Int) -> Text {
+  printed.replace("0 weighings", if count == 1 { "1 weighing" } else { "{count} weighings" })
+}
+
 fn good_report() -> Text {
   "\n{report.results(assess([99.6, 99.8, 99.7, 99.9], 0.02))}\n"
 }
@@ -362,9 +367,9 @@ test "ten readings are required unless the command says otherwise" with scenario
   })
 }
 
-// Expects that the check was stopped by this line of its input.
+// Expects that a check of either kind was stopped by this line of its input, and saved nothing.
 fn expect_stop_at(line_number: Int, result: CommandResult) {
-  expect certified().is_empty() and result.exit_code == 3
+  expect certified().is_empty() and read_file(variable_file) is none and result.exit_code == 3
   expect result.stderr.contains("line {line_number} ")
 }
 
@@ -403,7 +408,7 @@ test "at a terminal, any question is asked again after a refused line" with scen
   in_lab(() => {
     result = type_plainly(input)
     expect result.exit_code == 0
-    expect result.stdout == good_report().replace("0 weighings", "1 weighing")
+    expect result.stdout == with_withdrawals(good_report(), 1)
   })
 }
 
@@ -429,10 +434,8 @@ test "piped lines may leave the menu, and those after the last answer are ignore
   in_lab(() => {
     result = check_four("{setup} 98.5 -0.02 98.5 -0.2 98.5 w  -0.02 98.5 w b2 -0.02 y y extra")
     expect result.exit_code == 1 and certified() == ["pipette verdict", "P-17 FAIL"]
-    expect result.stdout == "\n{report.results(assess([98.5, 98.5, 98.5, 98.5], 0.02))}\n".replace(
-      "0 weighings",
-      "1 weighing",
-    )
+    expected = "\n{report.results(assess([98.5, 98.5, 98.5, 98.5], 0.02))}\n"
+    expect result.stdout == with_withdrawals(expected, 1)
   })
 }
 
@@ -474,7 +477,7 @@ test "a withdrawn weighing changes nothing but the count of withdrawals" with sc
   in_lab(() => {
     result = check_four("{setup} {mistyped}")
     expect result.exit_code == 0
-    expect result.stdout == good_report().replace("0 weighings", "1 weighing")
+    expect result.stdout == with_withdrawals(good_report(), 1)
   })
 }
 
@@ -530,8 +533,7 @@ test "each code withdraws its own weighing, though r1 begins r10 and r100" with 
 
     result = check_row(readings, "{mistyped} n {code_at(position)} {row[position]}")
     expect result.exit_code == 0
-    expect result.stdout
-      == check_row(readings, row.join(" ")).stdout.replace("0 weighings", "1 weighing")
+    expect result.stdout == with_withdrawals(check_row(readings, row.join(" ")).stdout, 1)
   })
 }
 
@@ -636,8 +638,7 @@ test "any run of weighings, repeats and withdrawals ends as a model says" (steps
     expected = check_row(readings, kept.join(" "))
     expect result.exit_code == expected.exit_code and result.exit_code <= 1
     expect taken(result).map(number) == repeated and withdrawn(result) == gone
-    expect result.stdout
-      == expected.stdout.replace("0 weighings", gone.size.with_noun("weighing", "weighings"))
+    expect result.stdout == with_withdrawals(expected.stdout, gone.size)
   })
 }
 
@@ -1100,8 +1101,7 @@ test "a menu that's taller than the terminal withdraws the line at its cursor" w
     process.type_text("y\r")
 
     expect process.wait_for_exit(5s) == 0
-    expect process.stdout()
-      == check_row(10, row.join(" ")).stdout.replace("0 weighings", "1 weighing")
+    expect process.stdout() == with_withdrawals(check_row(10, row.join(" ")).stdout, 1)
   })
 }
 
@@ -1292,17 +1292,12 @@ test "a variable pipette that's over a limit at its first volume fails" with sce
   })
 }
 
-// Expects that a variable check was stopped by this line of its input, before any result.
-fn expect_variable_stop_at(line_number: Int, result: CommandResult) {
-  expect_stop_at(line_number, result)
-  expect result.stdout == "" and read_file(variable_file) is none
-}
-
 test "test volumes that are refused stop a piped check, with a hint" with scenarios {
   (volumes, answers) = each(("50 10", "{at_50} {at_10}"), ("100 9.9999", "{at_100} {at_10}"))
   in_lab(() => {
     result = check_variable(volumes, "{answers} y")
-    expect_variable_stop_at(3, result)
+    expect_stop_at(3, result)
+    expect result.stdout == ""
     expect result.stderr.contains("Enter 2 to 5 different volumes from 10 to 100, including 100,")
   })
 }
@@ -1419,7 +1414,8 @@ test "any variable check agrees with the textbook, and its certificate with its 
 test "a blank's limit is that of its own test volume" with scenarios {
   in_lab(() => {
     result = check_variable("100 10", "{at_100} 10.35 -0.1 10.2 -0.1001 10.5 -0.02 10.37 y y")
-    expect_variable_stop_at(18, result)
+    expect_stop_at(18, result)
+    expect result.stdout == ""
     expect result.stderr.contains("Enter 0 or a loss of up to 0.1 mg,")
 
     expect check_variable("10 100", "{at_10} 98.7 -1 98.7 -1 98.7 -1 98.7 y y").exit_code == 0
@@ -1446,7 +1442,8 @@ test "nothing can be withdrawn from a closed series" with scenarios {
   )
   in_lab(() => {
     result = check_variable("100 10", "{at_100} {answers} y")
-    expect_variable_stop_at(line_number, result)
+    expect_stop_at(line_number, result)
+    expect result.stdout == ""
     expect result.stderr.contains(hint)
   })
 }
@@ -1526,7 +1523,9 @@ test "each series needs ten readings unless the command says otherwise" with sce
   in_lab(() => {
     full = "99.7{" 0 99.7".repeat(9)} y"
     nine = variable_input("100 10", "{full} 10{" 0 10".repeat(8)} y y")
-    expect_variable_stop_at(44, run_command("--variable", input: nine))
+    result = run_command("--variable", input: nine)
+    expect_stop_at(44, result)
+    expect result.stdout == ""
 
     ten = variable_input("100 10", "{full} 10{" 0 10".repeat(9)} y y")
     expect run_command("--variable", input: ten).exit_code == 0
@@ -1829,7 +1828,7 @@ test "s passes over a withdrawn weighing" with scenarios {
   in_lab(() => {
     result = check_row(4, answers)
     expect result.exit_code == 0
-    expect result.stdout == check_row(4, in_full).stdout.replace("0 weighings", "1 weighing")
+    expect result.stdout == with_withdrawals(check_row(4, in_full).stdout, 1)
   })
 }
 
@@ -1848,7 +1847,8 @@ test "s takes nothing from an earlier test volume" with scenarios {
   (answers, line_number) = each(("s -0.02", 15), ("10.35 s", 16))
   in_lab(() => {
     result = check_variable("100 10", "99.6 {blank} s s s s s y {answers} s s s s s y y")
-    expect_variable_stop_at(line_number, result)
+    expect_stop_at(line_number, result)
+    expect result.stdout == ""
     expect result.stderr.contains("There's nothing to repeat.")
   })
 }
@@ -1982,8 +1982,7 @@ test "a withdrawal takes the copies and their copies, and nothing else" with sce
   in_lab(() => {
     result = check_row(4, answers)
     expect result.exit_code == 0 and withdrawn(result).join(", ") == gone
-    expect result.stdout
-      == check_row(4, in_full).stdout.replace("0 weighings", "{gone.count(":")} weighings")
+    expect result.stdout == with_withdrawals(check_row(4, in_full).stdout, gone.count(":"))
   })
 }
 
