@@ -63,6 +63,14 @@ test "a piped answer that's refused gets its hint" with scenarios {
   })
 }
 
+test "a pressure in kPa stops a piped check" with scenarios {
+  in_lab(() => {
+    result = check_four("P-17 100 21.5 101.3 50 {at_100} y")
+    expect_stop_at(4, result)
+    expect result.stdout == ""
+  })
+}
+
 test "piped lines may leave the menu, and those after the last answer are ignored" with scenarios {
   in_lab(() => {
     result = check_four("{setup} 98.5 -0.02 98.5 -0.2 98.5 w  -0.02 98.5 w b2 -0.02 y y extra")

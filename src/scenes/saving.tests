@@ -35,10 +35,12 @@ test "a certificate's time is when its verdict was confirmed" with scenarios {
 }
 
 test "a verdict that isn't confirmed isn't saved" with scenarios {
-  answer = each("n", "", "w")
+  (answer, message) =
+    each(("n", "stopped without saving"), ("", "line 14 was refused"), ("w", "line 14 was refused"))
   in_lab(() => {
     result = check_four("{setup} {at_100} {answer}")
     expect result.exit_code == 3 and result.stdout == good_report()
+    expect result.stderr.contains(message)
     expect read_file("certificates.csv") is none
   })
 }
