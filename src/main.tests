@@ -239,7 +239,9 @@ test "there's no verdict if the input ends early" with scenarios {
   in_lab(() => {
     result = check_four(given)
     expect result.exit_code == 3 and result.stdout == ""
-    expect given.is_empty() or result.stderr.contains("stopped without saving")
+
+    // With no answers, the input is one empty line, which is refused as an ID.
+    expect result.stderr.contains(if given == "" { "line 1 " } else { "stopped without saving" })
     expect read_file("certificates.csv") is none
   })
 }
