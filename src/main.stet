@@ -11,6 +11,7 @@ import ./assessment { Check, Kind }
 import ./certificate
 import ./dialog
 import ./keyboard
+import ./refusals
 import ./report
 import ./series { ReadingCount }
 import ./session
@@ -35,7 +36,7 @@ claim before certificate.save(_, kind, saved) {
 claim before certificate.save(_, _, _) { certificate.save never returned _ }
 
 // Unless a person types at a terminal, nothing is saved once an answer has been refused.
-claim before certificate.save(_, _, _) { session.has_reported_refusals() }
+claim before certificate.save(_, _, _) { refusals.has_reported_refusals() }
 claim before certificate.save(_, _, _) { dialog.has_skipped_no_line() }
 
 // They're only asked once that check's report has been printed.

@@ -1,0 +1,224 @@
+// Asks for the readings and blanks of one series, until the technician closes it.
+import ./accuracy { TestVolume }
+import ./answers
+import ./assessment { Kind }
+import ./conversion { Loss, Milligrams }
+import ./dialog
+import ./refusals { has_reported_refusals }
+import ./report { short }
+import ./series { Closed, ReadingCount, Series, Slot, Weighing }
+import ./withdrawal { announce_withdrawal, menu_line, offer_withdrawal }
+
+const closing_question = "Close the series? (y, or w to withdraw a weighing)"
+const reading_hint = "Enter a mass from 0 to 100000, with at most 4 decimal places."
+const repeat_hint = "There's nothing to repeat."
+
+fn blank_hint(max_loss: Loss) -> Text {
+  "Enter 0 or a loss of up to {short(max_loss)} mg, such as -0.02, with at most 4 decimal places."
+}
+
+fn question_for(series: Series, slot: Slot, kind: Kind, volume: TestVolume) -> Text {
+  at_volume = if kind == :variable { " at {short(volume)} µL" } else { "" }
+  match slot {
+    :reading(at) => "Reading {at + 1} of {series.readings.size}{at_volume} (mg)"
+    :blank(at) => "  Blank {at + 1} of {series.blanks.size} (mg)"
+  }
+}
+
+// Fills a slot with the last mass of its kind. Only the weighings that stand in this series can be
+// repeated, so neither a withdrawn mass nor another test volume's can get into a result.
+fn repeat_last(edit series: Series, slot: Slot) {
+  proved require series.next_slot() == slot
+
+  mass = series.repeat(slot) else return dialog.refuse(repeat_hint)
+  dialog.say("Taken as {menu_line(Weighing { slot, mass }).detail}.")
+}
+
+// Asks once for a slot's mass. The slot stays empty if the answer is anything else.
+fn weigh(edit series: Series, slot: Slot, kind: Kind, volume: TestVolume) {
+  proved require series.next_slot() == slot
+
+  claim series.readings.size == old series.readings.size
+  claim if succeeds { has_reported_refusals() and dialog.has_skipped_no_line() }
+  claim if succeeds
+      and every blank in (old series).blanks { (blank else 0) <= assessment.max_loss(volume) } {
+    every blank in series.blanks { (blank else 0) <= assessment.max_loss(volume) }
+  }
+
+  // A weighing only changes by being recorded or withdrawn.
+  claim if succeeds {
+    series.withdrawals == old series.withdrawals + announce_withdrawal.calls.size
+      and every announce_withdrawal(gone) returned _ { series.mass(gone.slot) is none }
+  }
+
+  claim if succeeds {
+    every other: Slot {
+      series.mass(other) == (old series).mass(other)
+        or is_empty_or_recorded(other, series.mass(other))
+    }
+  }
+
+  // An s fills the slot whenever there's a mass to repeat, and otherwise leaves it empty.
+  claim if succeeds {
+    every dialog.ask(_) returned answer {
+      if answers.is_repeat(answer) {
+        series.mass(slot) == match slot {
+          :reading(_) => (old series).last_reading()
+          :blank(_) => (old series).last_blank()
+        }
+      }
+    }
+  }
+
+  // It makes a copy of the last such weighing, and a mass that's typed is a copy of nothing.
+  claim if succeeds {
+    every dialog.ask(_) returned answer {
+      if answers.is_repeat(answer) {
+        (old series).last_like(slot) is not some(source) or series.is_copy_of(slot, source)
+      } else {
+        not series.sources.has(slot)
+      }
+    }
+  }
+
+  answer = dialog.ask(question_for(series, slot, kind, volume))
+  if answers.is_withdrawal(answer) { return offer_withdrawal(edit series) }
+  if answers.is_repeat(answer) { return repeat_last(edit series, slot) }
+
+  match slot {
+    :reading(at) => {
+      mass = answers.reading(answer) else return dialog.refuse(reading_hint)
+      series.record_reading(at, mass)
+    }
+    :blank(at) => {
+      max_loss = assessment.max_loss(volume)
+      loss = answers.blank(answer, max_loss) else return dialog.refuse(blank_hint(max_loss))
+      series.record_blank(at, loss)
+    }
+  }
+}
+
+spec fn is_empty_or_recorded(slot: Slot, mass: Milligrams?) -> Bool {
+  mass is none or match slot {
+    :reading(at) => any Series.record_reading(_, i, recorded) returned _ {
+      i == at and mass == recorded
+    }
+    :blank(at) => any Series.record_blank(_, i, recorded) returned _ {
+      i == at and mass == recorded
+    }
+  }
+}
+
+// The mass was recorded in that slot, and after every withdrawal from it.
+spec fn stands(slot: Slot, mass: Milligrams) -> Bool {
+  is_empty_or_recorded(slot, mass) and after announce_withdrawal(gone) returned _ {
+    gone.slot != slot or is_empty_or_recorded(slot, mass)
+  }
+}
+
+// The series closes before any result is shown, so the verdict can't guide a withdrawal.
+pub fn weigh_series(required: ReadingCount, kind: Kind, volume: TestVolume) -> Closed {
+  claim if succeeds { result.readings.size == required }
+  claim if succeeds {
+    every loss in result.blanks { assessment.is_allowed_loss(loss, volume) }
+  }
+
+  claim if succeeds { has_reported_refusals() }
+  claim if succeeds { dialog.has_skipped_no_line() }
+  claim if succeeds { result.withdrawals == announce_withdrawal.calls.size }
+  claim if succeeds {
+    last dialog.ask(asked) returned answer
+      and asked == closing_question
+      and dialog.yes_or_no(answer) == true
+  }
+
+  // Whatever the question, w leads to the menu, and no answer is read in any other way.
+  claim after dialog.ask(_) returned answer {
+    if answers.is_withdrawal(answer) { offer_withdrawal called }
+  }
+
+  claim never uses dialog.confirm except [offer_withdrawal]
+  claim never uses Series.withdraw except [offer_withdrawal]
+  claim never uses Stdin except [dialog.ask, dialog.choose, dialog.confirm]
+  claim never uses Terminal except [dialog.ask, dialog.choose, dialog.confirm, Terminal.is_terminal]
+
+  // Each mass in the result was recorded in its slot, and after every withdrawal from that slot.
+  claim if succeeds {
+    every slot: Slot { is_empty_or_recorded(slot, result.mass(slot)) }
+  }
+
+  claim if succeeds {
+    after announce_withdrawal(gone) returned _ {
+      is_empty_or_recorded(gone.slot, result.mass(gone.slot))
+    }
+  }
+
+  // What's recorded is the latest answer, and the question was about that slot and this volume.
+  // Blanks are held to this volume's own limit, and to no tighter one. An s stands for the last
+  // mass of the same kind.
+  claim before Series.record_reading(series, at, mass) {
+    last dialog.ask(asked) returned answer
+      and asked == question_for(series, :reading(at), kind, volume)
+      and if answers.is_repeat(answer) {
+        series.last_reading() == mass
+      } else {
+        answers.reading(answer) == mass
+      }
+  }
+
+  claim before Series.record_blank(series, at, loss) {
+    last dialog.ask(asked) returned answer
+      and asked == question_for(series, :blank(at), kind, volume)
+      and if answers.is_repeat(answer) {
+        series.last_blank() == loss
+      } else {
+        answers.blank(answer, assessment.max_loss(volume)) == loss
+      }
+  }
+
+  // An s never takes a mass of the other kind, another series' mass or a withdrawn one.
+  claim before Series.record_reading(series, _, mass) {
+    last dialog.ask(_) returned answer
+      and (not answers.is_repeat(answer)
+        or (series.reading_order.last() is some(at) and stands(:reading(at), mass)))
+  }
+
+  claim before Series.record_blank(series, _, loss) {
+    last dialog.ask(_) returned answer
+      and (not answers.is_repeat(answer)
+        or (series.blank_order.last() is some(at) and stands(:blank(at), loss)))
+  }
+
+  var series = Series.new(required)
+  loop {
+    invariant every blank in series.blanks { (blank else 0) <= assessment.max_loss(volume) }
+    invariant has_reported_refusals()
+    invariant dialog.has_skipped_no_line()
+    invariant series.withdrawals == announce_withdrawal.calls.size
+    invariant every slot: Slot { is_empty_or_recorded(slot, series.mass(slot)) }
+    invariant after announce_withdrawal(gone) returned _ {
+      is_empty_or_recorded(gone.slot, series.mass(gone.slot))
+    }
+
+    if series.next_slot() is some(slot) {
+      prove if series.reading_order.last() is some(at) {
+        series.mass(:reading(at)) is some(mass) and stands(:reading(at), mass)
+      }
+
+      prove if series.blank_order.last() is some(at) {
+        series.mass(:blank(at)) is some(loss) and stands(:blank(at), loss)
+      }
+
+      weigh(edit series, slot, kind, volume)
+      continue
+    }
+
+    answer = dialog.ask(closing_question)
+    closes = if answers.is_withdrawal(answer) { false } else { dialog.yes_or_no(answer) }
+    match closes {
+      some(true) => return series.close() else panic("no slot is empty")
+      some(false) => offer_withdrawal(edit series)
+      none => dialog.refuse("Enter y to close the series, or w to withdraw a weighing.")
+    }
+  }
+}
