@@ -49,20 +49,21 @@ pub fn refuse(hint: Str) {
   if not Terminal.is_terminal(:input) { fail Refused { line_number: InputLines.count() } }
 }
 
-// Nothing has been refused so far, or else a person is typing.
-pub spec fn has_skipped_no_line() -> Bool {
+// Nothing has been refused so far, or else a person is typing. This is the dialog's half of
+// `refusals.no_piped_answer_was_bad`.
+pub spec fn no_piped_answer_was_refused() -> Bool {
   Terminal.is_terminal(:input) returned true or refuse never called
 }
 
 // Asks with `f` until the line is UTF-8, which it can only tell if `f` reads through a Watcher.
 // Returns none if there's no terminal to ask on. Answers that are piped in always come first.
 fn on_terminal<R: Owned>(f: fn(terminal.PromptIo) -> R fails Interrupted) -> R? {
-  claim if succeeds { has_skipped_no_line() }
+  claim if succeeds { no_piped_answer_was_refused() }
 
   if not Terminal.is_terminal(:input) { return none }
 
   loop {
-    invariant has_skipped_no_line()
+    invariant no_piped_answer_was_refused()
 
     Typed.clear()
     answer: R? = terminal.prompt(screen => {
@@ -86,7 +87,7 @@ fn read_line(question: Str) -> Text {
 
 // Returns the answer, without the spaces around it.
 pub fn ask(question: Str) -> Text {
-  claim if succeeds { has_skipped_no_line() }
+  claim if succeeds { no_piped_answer_was_refused() }
 
   answer = on_terminal(screen => with ScreenIo = screen, ScreenIo = Watcher {} {
     read_line(question)
@@ -108,7 +109,7 @@ pub fn yes_or_no(answer: Str) -> Bool? {
 
 // Asks until the answer is yes or no. There's no default, so a stray Enter decides nothing.
 pub fn confirm(question: Str) -> Bool {
-  claim if succeeds { has_skipped_no_line() }
+  claim if succeeds { no_piped_answer_was_refused() }
   claim if succeeds { refuse called or yes_or_no never returned none }
 
   on_terminal(screen => with ScreenIo = screen, ScreenIo = Watcher {} {
@@ -119,7 +120,7 @@ pub fn confirm(question: Str) -> Bool {
 // Asks for a yes or a no once standard output has been written to. A program such as tee may pass
 // that on to the terminal at any time, and the line editor's raw mode would scramble it.
 pub fn confirm_after_output(question: Str) -> Bool {
-  claim if succeeds { has_skipped_no_line() }
+  claim if succeeds { no_piped_answer_was_refused() }
   claim if succeeds { refuse called or yes_or_no never returned none }
 
   if Terminal.is_terminal(:output) { return confirm(question) }
@@ -141,7 +142,7 @@ pub fn confirm_after_output(question: Str) -> Bool {
 
 // Returns none if the technician backs out. The cursor starts on the last choice.
 pub fn choose(question: Str, choices: [Choice]) -> Pick? {
-  claim if succeeds { has_skipped_no_line() }
+  claim if succeeds { no_piped_answer_was_refused() }
   claim if succeeds and result is some(pick) {
     pick.at < choices.size and (not pick.is_exact or choose_plainly returned some(_))
   }
@@ -181,7 +182,7 @@ fn confirm_plainly(question: Str) -> Bool {
   }
 
   loop {
-    invariant has_skipped_no_line()
+    invariant no_piped_answer_was_refused()
     invariant refuse called or yes_or_no never returned none
 
     if yes_or_no(ask_plainly("{question} [y/n]")) is some(is_yes) { return is_yes }
@@ -190,7 +191,7 @@ fn confirm_plainly(question: Str) -> Bool {
 }
 
 fn choose_plainly(question: Str, choices: [Choice]) -> Pick? {
-  claim if succeeds { has_skipped_no_line() }
+  claim if succeeds { no_piped_answer_was_refused() }
   claim if succeeds {
     last ask_plainly returned answer and match result {
       some(pick) =>
@@ -201,7 +202,7 @@ fn choose_plainly(question: Str, choices: [Choice]) -> Pick? {
 
   for choice in choices { say("  {choice.key.pad_end(4)} {choice.label()}") }
   loop {
-    invariant has_skipped_no_line()
+    invariant no_piped_answer_was_refused()
 
     answer = ask_plainly("{question} (Enter for none)").lower_ascii()
     if answer.is_empty() { return none }

@@ -36,8 +36,7 @@ claim before certificate.save(_, kind, saved) {
 claim before certificate.save(_, _, _) { certificate.save never returned _ }
 
 // Unless a person types at a terminal, nothing is saved once an answer has been refused.
-claim before certificate.save(_, _, _) { refusals.has_reported_refusals() }
-claim before certificate.save(_, _, _) { dialog.has_skipped_no_line() }
+claim before certificate.save(_, _, _) { refusals.no_piped_answer_was_bad() }
 
 // They're only asked once that check's report has been printed.
 claim before confirm_verdict(check) { last show_report(shown) returned _ and shown == check }
@@ -99,7 +98,7 @@ fn save_with_retries(file: Path, kind: Kind, lines: Str) {
 
   loop {
     // The answer to "Try again?" can be refused too, and then a piped check makes no further try.
-    invariant dialog.has_skipped_no_line()
+    invariant dialog.no_piped_answer_was_refused()
 
     {
       certificate.save(file, kind, lines)

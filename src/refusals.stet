@@ -3,8 +3,15 @@ import ./answers
 import ./dialog
 import ./series { Series }
 
-// Every answer so far has been accepted, or else `dialog.refuse` has been called.
-pub spec fn has_reported_refusals() -> Bool {
+// The rule has two halves: a bad answer is always refused, and nothing goes on after a piped answer
+// has been refused.
+pub spec fn no_piped_answer_was_bad() -> Bool {
+  every_bad_answer_was_refused() and dialog.no_piped_answer_was_refused()
+}
+
+// No answer so far was bad, or else `dialog.refuse` has been called. One call is enough, since in a
+// pipe the first is also the last.
+spec fn every_bad_answer_was_refused() -> Bool {
   dialog.refuse called
     or (dialog.yes_or_no never returned none
       and answers.pipette never returned none

@@ -1,7 +1,7 @@
 // Leads the technician through one check.
 import ./assessment { Assessment, Check, Kind, Setup }
 import ./dialog
-import ./refusals { has_reported_refusals }
+import ./refusals { no_piped_answer_was_bad }
 import ./report { short }
 import ./series { ReadingCount }
 import ./setup_questions { ask_setup }
@@ -44,8 +44,7 @@ fn assess_volume(setup: Setup, at: Size, required: ReadingCount) -> Assessment {
 }
 
 pub fn check_pipette(required: ReadingCount, kind: Kind) -> Check {
-  claim if succeeds { has_reported_refusals() }
-  claim if succeeds { dialog.has_skipped_no_line() }
+  claim if succeeds { no_piped_answer_was_bad() }
   claim if succeeds {
     every done in result.assessments { done.weighings.readings.size == required }
   }

@@ -8,7 +8,7 @@ import ./report { short }
 
 fn ask_until_valid<T: Owned>(question: Str, hint: Str, parse: fn(Str) -> T?) -> T {
   loop {
-    invariant dialog.has_skipped_no_line()
+    invariant dialog.no_piped_answer_was_refused()
 
     if parse(dialog.ask(question)) is some(value) { return value }
     dialog.refuse(hint)
@@ -31,7 +31,7 @@ pub fn ask_setup(kind: Kind) -> Setup {
   claim dialog.refuse called or answers.temperature never returned none
   claim dialog.refuse called or answers.pressure never returned none
   claim dialog.refuse called or answers.humidity never returned none
-  claim if succeeds { dialog.has_skipped_no_line() }
+  claim if succeeds { dialog.no_piped_answer_was_refused() }
 
   // Each field is the answer to its own question, although several have the same type of number.
   claim before answers.pipette(answer) { is_latest_answer("Pipette ID", answer) }

@@ -4,7 +4,7 @@ import ./answers
 import ./assessment { Kind }
 import ./conversion { Loss, Milligrams }
 import ./dialog
-import ./refusals { has_reported_refusals }
+import ./refusals { no_piped_answer_was_bad }
 import ./report { short }
 import ./series { Closed, ReadingCount, Series, Slot, Weighing }
 import ./withdrawal { announce_withdrawal, menu_line, offer_withdrawal }
@@ -39,7 +39,7 @@ fn weigh(edit series: Series, slot: Slot, kind: Kind, volume: TestVolume) {
   proved require series.next_slot() == slot
 
   claim series.readings.size == old series.readings.size
-  claim if succeeds { has_reported_refusals() and dialog.has_skipped_no_line() }
+  claim if succeeds { no_piped_answer_was_bad() }
   claim if succeeds
       and every blank in (old series).blanks { (blank else 0) <= assessment.max_loss(volume) } {
     every blank in series.blanks { (blank else 0) <= assessment.max_loss(volume) }
@@ -123,8 +123,7 @@ pub fn weigh_series(required: ReadingCount, kind: Kind, volume: TestVolume) -> C
     every loss in result.blanks { assessment.is_allowed_loss(loss, volume) }
   }
 
-  claim if succeeds { has_reported_refusals() }
-  claim if succeeds { dialog.has_skipped_no_line() }
+  claim if succeeds { no_piped_answer_was_bad() }
   claim if succeeds { result.withdrawals == announce_withdrawal.calls.size }
   claim if succeeds {
     last dialog.ask(asked) returned answer
@@ -192,8 +191,7 @@ pub fn weigh_series(required: ReadingCount, kind: Kind, volume: TestVolume) -> C
   var series = Series.new(required)
   loop {
     invariant every blank in series.blanks { (blank else 0) <= assessment.max_loss(volume) }
-    invariant has_reported_refusals()
-    invariant dialog.has_skipped_no_line()
+    invariant no_piped_answer_was_bad()
     invariant series.withdrawals == announce_withdrawal.calls.size
     invariant every slot: Slot { is_empty_or_recorded(slot, series.mass(slot)) }
     invariant after announce_withdrawal(gone) returned _ {

@@ -1,6 +1,6 @@
 // The menu from which the technician withdraws a weighing and its copies.
 import ./dialog { Choice }
-import ./refusals { has_reported_refusals }
+import ./refusals { no_piped_answer_was_bad }
 import ./report { short }
 import ./series { Series, Slot, Weighing }
 
@@ -58,7 +58,7 @@ fn withdraw(edit series: Series, chosen: Slot) {
 pub fn offer_withdrawal(edit series: Series) {
   claim series.readings.size == old series.readings.size
   claim if succeeds { has_withdrawn_as_announced(old series, series) }
-  claim if succeeds { has_reported_refusals() and dialog.has_skipped_no_line() }
+  claim if succeeds { no_piped_answer_was_bad() }
   claim every i in 0..series.blanks.size {
     series.blanks[i] is none or series.blanks[i] == (old series).blanks[i]
   }
