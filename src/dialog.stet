@@ -14,7 +14,7 @@ import ./keyboard { Typed, TypedAhead, Watcher }
 // `key` is what to type for this choice where there's no terminal.
 pub data Choice { key: Text, name: Text, detail: Text }
 
-pub fn Choice.label(self) -> Text { "{@name}: {@detail}" }
+fn Choice.label(self) -> Text { "{@name}: {@detail}" }
 
 // `at` is the choice's index. The menu that has a cursor takes the closest match to what's typed,
 // so only a pick by its key `is_exact`.

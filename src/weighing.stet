@@ -7,7 +7,8 @@ import ./dialog
 import ./refusals { no_piped_answer_was_bad }
 import ./report { short }
 import ./series { Closed, ReadingCount, Series, Slot, Weighing }
-import ./withdrawal { announce_withdrawal, menu_line, offer_withdrawal }
+import ./withdrawal { announce_withdrawal, offer_withdrawal }
+import ./wording
 
 const closing_question = "Close the series? (y, or w to withdraw a weighing)"
 const reading_hint = "Enter a mass from 0 to 100000, with at most 4 decimal places."
@@ -31,7 +32,7 @@ fn repeat_last(edit series: Series, slot: Slot) {
   proved require series.next_slot() == slot
 
   mass = series.repeat(slot) else return dialog.refuse(repeat_hint)
-  dialog.say("Taken as {menu_line(Weighing { slot, mass }).detail}.")
+  dialog.say("Taken as {wording.mass(Weighing { slot, mass })}.")
 }
 
 // Asks once for a slot's mass. The slot stays empty if the answer is anything else.

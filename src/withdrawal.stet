@@ -1,34 +1,33 @@
 // The menu from which the technician withdraws a weighing and its copies.
 import ./dialog { Choice }
 import ./refusals { no_piped_answer_was_bad }
-import ./report { short }
 import ./series { Series, Slot, Weighing }
+import ./wording
 
-pub fn menu_line(weighing: Weighing) -> Choice {
-  mass = weighing.mass
-  match weighing.slot {
-    :reading(at) => Choice {
-      key: "r{at + 1}",
-      name: "Reading {at + 1}",
-      detail: "{short(mass)} mg",
-    }
-    :blank(at) => Choice { key: "b{at + 1}", name: "Blank {at + 1}", detail: "{short(-mass)} mg" }
+fn menu_line(weighing: Weighing) -> Choice {
+  key = match weighing.slot {
+    :reading(at) => "r{at + 1}"
+    :blank(at) => "b{at + 1}"
   }
+
+  Choice { key, name: wording.name(weighing.slot), detail: wording.mass(weighing) }
 }
 
 fn withdrawal_question(series: Series, chosen: Weighing) -> Text {
   copies = series.with_copies(chosen.slot).filter(each => each.slot != chosen.slot)
-  names = copies.map(each => menu_line(each).name).join(", ")
+  names = copies.map(each => wording.name(each.slot)).join(", ")
   and_copies = match copies.size {
     0 => ""
     1 => ", and its copy {names}"
     else => ", and its copies {names}"
   }
 
-  "Withdraw {menu_line(chosen).label()}{and_copies}?"
+  "Withdraw {wording.name_and_mass(chosen)}{and_copies}?"
 }
 
-pub fn announce_withdrawal(gone: Weighing) { dialog.say("{menu_line(gone).label()} is withdrawn.") }
+pub fn announce_withdrawal(gone: Weighing) {
+  dialog.say("{wording.name_and_mass(gone)} is withdrawn.")
+}
 
 // Each weighing that was announced as withdrawn has gone and is counted, and no other has gone.
 spec fn has_withdrawn_as_announced(before: Series, after: Series) -> Bool {
