@@ -9,8 +9,8 @@ pub data Sample { volume: TestVolume, readings: List<Reading>, loss: Loss = 0.02
 
 fn Sample.weighings(self) -> Closed {
   var series = Series.new(@readings.size)
-  for at, mass in @readings { series.record_reading(at, mass) }
-  for at in 0..@readings.size - 1 { series.record_blank(at, @loss) }
+  for at, mass in @readings { series.record(:reading(at), mass) }
+  for at in 0..@readings.size - 1 { series.record(:blank(at), @loss) }
   series.close() else panic("every slot is filled")
 }
 

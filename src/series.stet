@@ -6,25 +6,40 @@ pub type ReadingCount = Int where 4 <= it <= 100
 // A weighing's place in the series, counting from 0. Blank 0 comes after reading 0.
 pub type Slot = reading(Size) | blank(Size)
 
-// The mass is a reading, or a blank's loss.
-pub data Weighing { slot: Slot, mass: Milligrams } where mass >= 0
+// A reading, or a blank's loss.
+pub type Mass = Milligrams where 0 <= it <= 100_000
+
+pub data Weighing { slot: Slot, mass: Mass }
+
+// Counts the slots that come before this one.
+fn Slot.position(self) -> Int {
+  match self {
+    :reading(at) => 2 * at
+    :blank(at) => 2 * at + 1
+  }
+}
+
+fn slot_at(position: Size) -> Slot {
+  claim result.position() == position
+
+  if position % 2 == 0 { :reading(position / 2) } else { :blank(position / 2) }
+}
 
 // A slot is empty until it's weighed, and again once it's withdrawn. A withdrawn mass isn't kept,
 // so no result can use it.
 pub type Series {
-  pub readonly readings: List<Reading?>,
-  pub readonly blanks: List<Loss?>,
+  pub readonly required: ReadingCount,
+  masses: List<Mass?>,  // by each slot's position
   pub readonly withdrawals: Size = 0,
-  // The positions of the readings and of the blanks that stand, in the order they were entered.
-  pub readonly reading_order: List<Size> = [],
-  pub readonly blank_order: List<Size> = [],
+  // The weighings that stand, in the order that they were entered.
+  entered: List<Slot> = [],
   // For each copy, the weighings that its mass came through, from the typed one to its own source.
   pub readonly sources: Map<Slot, List<Slot>> = Map(),
-} where 4 <= readings.size <= 100, blanks.size == readings.size - 1
-  claim every at in @reading_order { at < @readings.size and @readings[at] is not none }
-  claim every at in @blank_order { at < @blanks.size and @blanks[at] is not none }
-  claim every at in 0..@readings.size { @readings[at] is none or @reading_order.has(at) }
-  claim every at in 0..@blanks.size { @blanks[at] is none or @blank_order.has(at) }
+} where masses.size == 2 * required - 1
+  claim every slot in @entered { @is_weighed(slot) }
+  claim every slot: Slot {
+    if @is_weighed(slot) { @entered.has(slot) }
+  }
 
   // No copy outlives a weighing that its mass came from.
   claim every slot, _ in @sources { @is_weighed(slot) }
@@ -45,109 +60,73 @@ pub type Closed {
 } where 4 <= readings.size <= 100, blanks.size == readings.size - 1
 
 pub fn Series.new(required: ReadingCount) -> Series {
-  claim result.readings.size == required and result.withdrawals == 0
-  claim every reading in result.readings { reading is none }
-  claim every blank in result.blanks { blank is none }
+  claim result.required == required and result.withdrawals == 0
+  claim every slot: Slot { not result.is_weighed(slot) }
 
-  Series { readings: List.filled(required, none), blanks: List.filled(required - 1, none) }
+  Series { required, masses: List.filled(2 * required - 1, none) }
 }
 
-pub spec fn Series.is_complete(self) -> Bool {
-  (every reading in @readings { reading is not none })
-    and (every blank in @blanks { blank is not none })
-}
-
-// Returns a slot's reading or loss, or none if it's empty or isn't in this series.
-pub fn Series.mass(self, slot: Slot) -> Milligrams? {
-  match slot {
-    :reading(at) => if at < @readings.size { @readings[at] } else { none }
-    :blank(at) => if at < @blanks.size { @blanks[at] } else { none }
+pub fn Series.has_slot(self, slot: Slot) -> Bool {
+  claim result == match slot {
+    :reading(at) => at < @required
+    :blank(at) => at < @required - 1
   }
+
+  slot.position() < @masses.size
 }
 
-pub spec fn Closed.mass(self, slot: Slot) -> Milligrams? {
-  match slot {
-    :reading(at) => if at < @readings.size { @readings[at] } else { none }
-    :blank(at) => if at < @blanks.size { @blanks[at] } else { none }
-  }
+// Returns none if the slot is empty or isn't in this series.
+pub fn Series.mass(self, slot: Slot) -> Mass? {
+  if slot.position() < @masses.size { @masses[slot.position()] } else { none }
+}
+
+pub fn Series.is_weighed(self, slot: Slot) -> Bool { @mass(slot) is not none }
+
+pub fn Series.is_empty_slot(self, slot: Slot) -> Bool { @has_slot(slot) and not @is_weighed(slot) }
+
+// Whether a weighing was copied from `source`, either directly or by way of other copies.
+pub fn Series.is_copy_of(self, slot: Slot, source: Slot) -> Bool {
+  @sources.get(slot) is some(sources) and sources.has(source)
 }
 
 // Returns the first empty slot, which is the one to weigh next.
 pub fn Series.next_slot(self) -> Slot? {
   claim (result is none) == @is_complete()
-  claim if result is some(:reading(at)) { at < @readings.size and @readings[at] is none }
-  claim if result is some(:blank(at)) { at < @blanks.size and @blanks[at] is none }
+  claim if result is some(slot) { @is_empty_slot(slot) }
 
-  for at, reading in @readings {
-    if reading is none { return :reading(at) }
-    if at < @blanks.size and @blanks[at] is none { return :blank(at) }
+  slot_at(try @masses.find_where(mass => mass is none))
+}
+
+pub fn Series.record(edit self, slot: Slot, mass: Mass) {
+  require @is_empty_slot(slot)
+
+  claim @required == old @required and identical(@sources, old @sources)
+  claim every other: Slot {
+    if other == slot { @mass(other) == mass } else { @mass(other) == (old self).mass(other) }
   }
 
-  none
-}
+  claim @entered == old @entered + [slot] and @expected_source(slot) == slot
 
-pub fn Series.record_reading(edit self, at: Size, mass: Reading) {
-  require at < @readings.size, @readings[at] is none
-
-  claim @readings.size == old @readings.size and @blanks == old @blanks
-  claim every i in 0..@readings.size {
-    if i == at { @readings[i] == mass } else { @readings[i] == (old @readings)[i] }
-  }
-
-  claim @reading_order == old @reading_order + [at] and @blank_order == old @blank_order
-  claim @last_reading() == mass and identical(@sources, old @sources)
-
-  @readings[at] = mass
-  @reading_order.push(at)
-}
-
-pub fn Series.record_blank(edit self, at: Size, loss: Loss) {
-  require at < @blanks.size, @blanks[at] is none
-
-  claim @blanks.size == old @blanks.size and @readings == old @readings
-  claim every i in 0..@blanks.size {
-    if i == at { @blanks[i] == loss } else { @blanks[i] == (old @blanks)[i] }
-  }
-
-  claim @blank_order == old @blank_order + [at] and @reading_order == old @reading_order
-  claim @last_blank() == loss and identical(@sources, old @sources)
-
-  @blanks[at] = loss
-  @blank_order.push(at)
-}
-
-// Returns the reading that was entered last, of those that haven't been withdrawn.
-pub fn Series.last_reading(self) -> Reading? {
-  claim (result is none) == every reading in @readings { reading is none }
-  claim if @reading_order.last() is some(at) { result == @readings[at] }
-
-  @readings[try @reading_order.last()]
-}
-
-pub fn Series.last_blank(self) -> Loss? {
-  claim (result is none) == every blank in @blanks { blank is none }
-  claim if @blank_order.last() is some(at) { result == @blanks[at] }
-
-  @blanks[try @blank_order.last()]
+  @masses[slot.position()] = mass
+  @entered.push(slot)
 }
 
 // Returns the weighing of this slot's kind that was entered last, of those that stand.
-pub fn Series.last_like(self, slot: Slot) -> Slot? {
-  match slot {
-    :reading(_) => :reading(try @reading_order.last())
-    :blank(_) => :blank(try @blank_order.last())
-  }
+fn Series.last_like(self, slot: Slot) -> Slot? {
+  claim result == @expected_source(slot)
+
+  @entered.last_where(other => (other is :reading(_)) == (slot is :reading(_)))
 }
 
 // Fills a slot with a copy of the last weighing of its kind, and returns its mass. Returns none if
 // there's nothing to copy.
-pub fn Series.repeat(edit self, slot: Slot) -> Milligrams? {
+pub fn Series.repeat(edit self, slot: Slot) -> Mass? {
   require @next_slot() == slot
 
   // It's a copy of that weighing and of that one's sources, and of nothing else.
   claim every other: Slot {
     @is_copy_of(slot, other)
-      == ((old self).last_like(slot) is some(source)
+      == ((old self).expected_source(slot) is some(source)
         and (other == source or (old self).is_copy_of(source, other)))
   }
 
@@ -157,25 +136,9 @@ pub fn Series.repeat(edit self, slot: Slot) -> Milligrams? {
 
   source = try @last_like(slot)
   mass = @mass(source) else panic("the last weighing stands")
-  match slot {
-    :reading(at) => @record_reading(at, mass)
-    :blank(at) => @record_blank(at, mass)
-  }
-
+  @record(slot, mass)
   @sources[slot] = (@sources.get(source) else []) + [source]
   mass
-}
-
-// Whether a weighing was copied from `source`, either directly or by way of other copies.
-pub fn Series.is_copy_of(self, slot: Slot, source: Slot) -> Bool {
-  @sources.get(slot) is some(sources) and sources.has(source)
-}
-
-pub fn Series.is_weighed(self, slot: Slot) -> Bool {
-  match slot {
-    :reading(at) => at < @readings.size and @readings[at] is not none
-    :blank(at) => at < @blanks.size and @blanks[at] is not none
-  }
 }
 
 // Returns the weighings that stand, in the order of their slots.
@@ -186,19 +149,14 @@ pub fn Series.weighings(self) -> List<Weighing> {
   }
 
   var found = List<Weighing>()
-  for at, reading in @readings {
-    invariant every i in 0..at {
-      @readings[i] is none or found.any(weighing => weighing.slot == :reading(i))
+  for position, place in @masses {
+    invariant every slot: Slot {
+      if slot.position() < position and @is_weighed(slot) {
+        found.any(weighing => weighing.slot == slot)
+      }
     }
 
-    invariant every i in 0..min(at, @blanks.size) {
-      @blanks[i] is none or found.any(weighing => weighing.slot == :blank(i))
-    }
-
-    if reading is some(mass) { found.push(Weighing { slot: :reading(at), mass }) }
-    if at < @blanks.size and @blanks[at] is some(mass) {
-      found.push(Weighing { slot: :blank(at), mass })
-    }
+    if place is some(mass) { found.push(Weighing { slot: slot_at(position), mass }) }
   }
 
   found
@@ -216,7 +174,7 @@ pub fn Series.withdraw(edit self, chosen: Slot) -> List<Weighing> {
   claim result == (old self).with_copies(chosen)
 
   // Their slots are emptied, and no other changes.
-  claim @readings.size == old @readings.size and @withdrawals == old @withdrawals + result.size
+  claim @required == old @required and @withdrawals == old @withdrawals + result.size
   claim every slot: Slot {
     if slot == chosen or (old self).is_copy_of(slot, chosen) {
       @mass(slot) is none and result.any(gone => gone.slot == slot)
@@ -230,36 +188,25 @@ pub fn Series.withdraw(edit self, chosen: Slot) -> List<Weighing> {
   }
 
   // The others keep the order that they were entered in.
-  claim @reading_order == (old @reading_order).filter(at => @readings[at] is not none)
-  claim @blank_order == (old @blank_order).filter(at => @blanks[at] is not none)
+  claim @entered == (old @entered).filter(slot => @is_weighed(slot))
 
   going = @with_copies(chosen)
   for index, weighing in going {
-    invariant @readings.size == old @readings.size and @withdrawals == old @withdrawals + index
-    invariant every i in 0..@readings.size {
-      @readings[i]
-        == if going[..index].any(gone => gone.slot == :reading(i)) {
+    invariant @masses.size == old @masses.size and @withdrawals == old @withdrawals + index
+    invariant every i in 0..@masses.size {
+      @masses[i]
+        == if going[..index].any(gone => gone.slot.position() == i) {
           none
         } else {
-          (old @readings)[i]
+          (old @masses)[i]
         }
     }
 
-    invariant every i in 0..@blanks.size {
-      @blanks[i]
-        == if going[..index].any(gone => gone.slot == :blank(i)) { none } else { (old @blanks)[i] }
-    }
-
-    match weighing.slot {
-      :reading(at) => @readings[at] = none
-      :blank(at) => @blanks[at] = none
-    }
-
+    @masses[weighing.slot.position()] = none
     @withdrawals += 1
   }
 
-  @reading_order.retain(at => @readings[at] is not none)
-  @blank_order.retain(at => @blanks[at] is not none)
+  @entered.retain(slot => @masses[slot.position()] is not none)
   @sources.retain((slot, sources) => slot != chosen and not sources.has(chosen))
   going
 }
@@ -268,31 +215,68 @@ pub fn Series.withdraw(edit self, chosen: Slot) -> List<Weighing> {
 pub fn Series.close(self) -> Closed? {
   claim (result is not none) == @is_complete()
   claim if result is some(closed) {
-    closed.readings.size == @readings.size
+    closed.readings.size == @required
       and closed.withdrawals == @withdrawals
-      and (every i in 0..@readings.size { @readings[i] == closed.readings[i] })
-      and (every i in 0..@blanks.size { @blanks[i] == closed.blanks[i] })
+      and every slot: Slot { closed.mass(slot) == @mass(slot) }
   }
 
   if @next_slot() is not none { return none }
 
   Closed {
-    readings: @readings.map(reading => reading else panic("no slot is empty")),
-    blanks: @blanks.map(blank => blank else panic("no slot is empty")),
+    readings: List.filled_by(@required, at => @mass(:reading(at)) else panic("no slot is empty")),
+    blanks: List.filled_by(@required - 1, at => @mass(:blank(at)) else panic("no slot is empty")),
     withdrawals: @withdrawals,
   }
 }
 
+// The rest of this file is only for proofs, and the program never runs it.
+
+pub spec fn Series.is_complete(self) -> Bool {
+  every mass in @masses { mass is not none }
+}
+
+pub spec fn Closed.mass(self, slot: Slot) -> Mass? {
+  match slot {
+    :reading(at) => if at < @readings.size { @readings[at] } else { none }
+    :blank(at) => if at < @blanks.size { @blanks[at] } else { none }
+  }
+}
+
+// The weighing that s should copy into a slot. This checks `last_like`, so neither may be written
+// in terms of the other, or one slip would change both.
+pub spec fn Series.expected_source(self, slot: Slot) -> Slot? {
+  match slot {
+    :reading(_) => @last_reading()
+    :blank(_) => @last_blank()
+  }
+}
+
+// The reading that was entered last, of those that haven't been withdrawn.
+spec fn Series.last_reading(self) -> Slot? {
+  claim (result is none) == every at: Size { not @is_weighed(:reading(at)) }
+  claim if result is some(slot) { slot is :reading(_) and @is_weighed(slot) }
+
+  @entered.last_where(slot => slot is :reading(_))
+}
+
+spec fn Series.last_blank(self) -> Slot? {
+  claim (result is none) == every at: Size { not @is_weighed(:blank(at)) }
+  claim if result is some(slot) { slot is :blank(_) and @is_weighed(slot) }
+
+  @entered.last_where(slot => slot is :blank(_))
+}
+
 // Whatever was mistyped, withdrawing it leaves the weighings as if it had never been entered.
-pub fn withdrawal_leaves_no_trace(before: Series, at: Size, mistyped: Reading) -> Bool {
-  require at < before.readings.size, before.readings[at] is none
+//
+// The claims on `withdraw` don't need this, and they're what covers copies. They say that a
+// weighing's copies go with it. This adds that no older weighing can count as a new one's copy.
+pub fn withdrawal_leaves_no_trace(before: Series, slot: Slot, mistyped: Mass) -> ProofOnly<Bool> {
+  require before.is_empty_slot(slot)
 
   claim result
 
   var after = copy before
-  after.record_reading(at, mistyped)
-  _ = after.withdraw(:reading(at))
-  prove every i in 0..after.readings.size { after.mass(:reading(i)) == before.mass(:reading(i)) }
-  prove every i in 0..after.blanks.size { after.mass(:blank(i)) == before.mass(:blank(i)) }
-  after.readings == before.readings and after.blanks == before.blanks
+  after.record(slot, mistyped)
+  _ = after.withdraw(slot)
+  proof_only(every other: Slot { after.mass(other) == before.mass(other) })
 }

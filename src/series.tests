@@ -1,11 +1,7 @@
 // Fills the next slot, and returns it.
-fn Series.weigh(edit self, mass: Reading) -> Slot? {
+fn Series.weigh(edit self, mass: Mass) -> Slot? {
   slot = try @next_slot()
-  match slot {
-    :reading(at) => @record_reading(at, mass)
-    :blank(at) => @record_blank(at, mass)
-  }
-
+  @record(slot, mass)
   slot
 }
 
@@ -22,7 +18,7 @@ test "readings and blanks alternate, and the series closes only after the last" 
   ]
   for at, slot in order {
     expect series.close() is none
-    expect series.weigh(Reading(at)) == slot
+    expect series.weigh(Mass(at)) == slot
   }
 
   closed = series.close() else panic("the series is complete")
@@ -43,14 +39,17 @@ test "a withdrawn weighing has to be made again" {
   expect series.close() == Closed { readings: [1, 1, 9, 1], blanks: [8, 1, 1], withdrawals: 2 }
 }
 
-fn Series.last_masses(self) -> (Reading?, Loss?) { (@last_reading(), @last_blank()) }
+fn Series.last_mass(self, like: Slot) -> Mass? { @mass(try @last_like(like)) }
+
+// Returns what s would take for a reading, and for a blank.
+fn Series.last_masses(self) -> (Mass?, Mass?) { (@last_mass(:reading(0)), @last_mass(:blank(0))) }
 
 test "the last reading and the last blank go by when they were entered" {
   var series = Series.new(4)
   expect series.last_masses() == (none, none)
   _ = series.weigh(1)
   expect series.last_masses() == (1, none)
-  for mass in 2..=5 { _ = series.weigh(Reading(mass)) }
+  for mass in 2..=5 { _ = series.weigh(Mass(mass)) }
   expect series.last_masses() == (5, 4)
 
   _ = series.withdraw(:reading(0))
@@ -63,7 +62,7 @@ test "the last reading and the last blank go by when they were entered" {
 
 test "a withdrawn weighing gives way to the one that was entered before it" {
   var series = Series.new(4)
-  for mass in 1..=5 { _ = series.weigh(Reading(mass)) }
+  for mass in 1..=5 { _ = series.weigh(Mass(mass)) }
   _ = series.withdraw(:reading(0))
   _ = series.weigh(6)
 

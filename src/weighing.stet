@@ -2,11 +2,11 @@
 import ./accuracy { TestVolume }
 import ./answers
 import ./assessment { Kind }
-import ./conversion { Loss, Milligrams }
+import ./conversion { Loss }
 import ./dialog
 import ./refusals { no_piped_answer_was_bad }
 import ./report { short }
-import ./series { Closed, ReadingCount, Series, Slot, Weighing }
+import ./series { Closed, Mass, ReadingCount, Series, Slot, Weighing }
 import ./withdrawal { announce_withdrawal, offer_withdrawal }
 import ./wording
 
@@ -21,8 +21,8 @@ fn blank_hint(max_loss: Loss) -> Text {
 fn question_for(series: Series, slot: Slot, kind: Kind, volume: TestVolume) -> Text {
   at_volume = if kind == :variable { " at {short(volume)} µL" } else { "" }
   match slot {
-    :reading(at) => "Reading {at + 1} of {series.readings.size}{at_volume} (mg)"
-    :blank(at) => "  Blank {at + 1} of {series.blanks.size} (mg)"
+    :reading(at) => "Reading {at + 1} of {series.required}{at_volume} (mg)"
+    :blank(at) => "  Blank {at + 1} of {series.required - 1} (mg)"
   }
 }
 
@@ -39,11 +39,10 @@ fn repeat_last(edit series: Series, slot: Slot) {
 fn weigh(edit series: Series, slot: Slot, kind: Kind, volume: TestVolume) {
   proved require series.next_slot() == slot
 
-  claim series.readings.size == old series.readings.size
+  claim series.required == old series.required
   claim if succeeds { no_piped_answer_was_bad() }
-  claim if succeeds
-      and every blank in (old series).blanks { (blank else 0) <= assessment.max_loss(volume) } {
-    every blank in series.blanks { (blank else 0) <= assessment.max_loss(volume) }
+  claim if succeeds and has_allowed_blanks(old series, volume) {
+    has_allowed_blanks(series, volume)
   }
 
   // A weighing only changes by being recorded or withdrawn.
@@ -62,12 +61,7 @@ fn weigh(edit series: Series, slot: Slot, kind: Kind, volume: TestVolume) {
   // An s fills the slot whenever there's a mass to repeat, and otherwise leaves it empty.
   claim if succeeds {
     every dialog.ask(_) returned answer {
-      if answers.is_repeat(answer) {
-        series.mass(slot) == match slot {
-          :reading(_) => (old series).last_reading()
-          :blank(_) => (old series).last_blank()
-        }
-      }
+      if answers.is_repeat(answer) { series.mass(slot) == mass_to_repeat(old series, slot) }
     }
   }
 
@@ -75,7 +69,7 @@ fn weigh(edit series: Series, slot: Slot, kind: Kind, volume: TestVolume) {
   claim if succeeds {
     every dialog.ask(_) returned answer {
       if answers.is_repeat(answer) {
-        (old series).last_like(slot) is not some(source) or series.is_copy_of(slot, source)
+        (old series).expected_source(slot) is not some(source) or series.is_copy_of(slot, source)
       } else {
         not series.sources.has(slot)
       }
@@ -86,32 +80,34 @@ fn weigh(edit series: Series, slot: Slot, kind: Kind, volume: TestVolume) {
   if answers.is_withdrawal(answer) { return offer_withdrawal(edit series) }
   if answers.is_repeat(answer) { return repeat_last(edit series, slot) }
 
-  match slot {
-    :reading(at) => {
-      mass = answers.reading(answer) else return dialog.refuse(reading_hint)
-      series.record_reading(at, mass)
-    }
-    :blank(at) => {
+  mass = match slot {
+    :reading(_) => answers.reading(answer) else return dialog.refuse(reading_hint)
+    :blank(_) => {
       max_loss = assessment.max_loss(volume)
-      loss = answers.blank(answer, max_loss) else return dialog.refuse(blank_hint(max_loss))
-      series.record_blank(at, loss)
+      answers.blank(answer, max_loss) else return dialog.refuse(blank_hint(max_loss))
     }
+  }
+
+  series.record(slot, mass)
+}
+
+spec fn has_allowed_blanks(series: Series, volume: TestVolume) -> Bool {
+  every at: Size {
+    (series.mass(:blank(at)) else 0) <= assessment.max_loss(volume)
   }
 }
 
-spec fn is_empty_or_recorded(slot: Slot, mass: Milligrams?) -> Bool {
-  mass is none or match slot {
-    :reading(at) => any Series.record_reading(_, i, recorded) returned _ {
-      i == at and mass == recorded
-    }
-    :blank(at) => any Series.record_blank(_, i, recorded) returned _ {
-      i == at and mass == recorded
-    }
-  }
+spec fn mass_to_repeat(series: Series, slot: Slot) -> Mass? {
+  if series.expected_source(slot) is some(source) { series.mass(source) } else { none }
+}
+
+spec fn is_empty_or_recorded(slot: Slot, mass: Mass?) -> Bool {
+  mass is none
+    or any Series.record(_, filled, recorded) returned _ { filled == slot and mass == recorded }
 }
 
 // The mass was recorded in that slot, and after every withdrawal from it.
-spec fn stands(slot: Slot, mass: Milligrams) -> Bool {
+spec fn stands(slot: Slot, mass: Mass) -> Bool {
   is_empty_or_recorded(slot, mass) and after announce_withdrawal(gone) returned _ {
     gone.slot != slot or is_empty_or_recorded(slot, mass)
   }
@@ -156,42 +152,31 @@ pub fn weigh_series(required: ReadingCount, kind: Kind, volume: TestVolume) -> C
   // What's recorded is the latest answer, and the question was about that slot and this volume.
   // Blanks are held to this volume's own limit, and to no tighter one. An s stands for the last
   // mass of the same kind.
-  claim before Series.record_reading(series, at, mass) {
+  claim before Series.record(series, slot, mass) {
     last dialog.ask(asked) returned answer
-      and asked == question_for(series, :reading(at), kind, volume)
-      and if answers.is_repeat(answer) {
-        series.last_reading() == mass
-      } else {
-        answers.reading(answer) == mass
-      }
-  }
-
-  claim before Series.record_blank(series, at, loss) {
-    last dialog.ask(asked) returned answer
-      and asked == question_for(series, :blank(at), kind, volume)
-      and if answers.is_repeat(answer) {
-        series.last_blank() == loss
-      } else {
-        answers.blank(answer, assessment.max_loss(volume)) == loss
-      }
+      and asked == question_for(series, slot, kind, volume)
+      and mass
+        == if answers.is_repeat(answer) {
+          mass_to_repeat(series, slot)
+        } else if slot is :reading(_) {
+          answers.reading(answer)
+        } else {
+          answers.blank(answer, assessment.max_loss(volume))
+        }
   }
 
   // An s never takes a mass of the other kind, another series' mass or a withdrawn one.
-  claim before Series.record_reading(series, _, mass) {
+  claim before Series.record(series, slot, mass) {
     last dialog.ask(_) returned answer
       and (not answers.is_repeat(answer)
-        or (series.reading_order.last() is some(at) and stands(:reading(at), mass)))
-  }
-
-  claim before Series.record_blank(series, _, loss) {
-    last dialog.ask(_) returned answer
-      and (not answers.is_repeat(answer)
-        or (series.blank_order.last() is some(at) and stands(:blank(at), loss)))
+        or (series.expected_source(slot) is some(source)
+          and (source is :reading(_)) == (slot is :reading(_))
+          and stands(source, mass)))
   }
 
   var series = Series.new(required)
   loop {
-    invariant every blank in series.blanks { (blank else 0) <= assessment.max_loss(volume) }
+    invariant has_allowed_blanks(series, volume)
     invariant no_piped_answer_was_bad()
     invariant series.withdrawals == announce_withdrawal.calls.size
     invariant every slot: Slot { is_empty_or_recorded(slot, series.mass(slot)) }
@@ -200,12 +185,8 @@ pub fn weigh_series(required: ReadingCount, kind: Kind, volume: TestVolume) -> C
     }
 
     if series.next_slot() is some(slot) {
-      prove if series.reading_order.last() is some(at) {
-        series.mass(:reading(at)) is some(mass) and stands(:reading(at), mass)
-      }
-
-      prove if series.blank_order.last() is some(at) {
-        series.mass(:blank(at)) is some(loss) and stands(:blank(at), loss)
+      prove if series.expected_source(slot) is some(source) {
+        series.mass(source) is some(mass) and stands(source, mass)
       }
 
       weigh(edit series, slot, kind, volume)

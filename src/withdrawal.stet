@@ -55,11 +55,11 @@ fn withdraw(edit series: Series, chosen: Slot) {
 }
 
 pub fn offer_withdrawal(edit series: Series) {
-  claim series.readings.size == old series.readings.size
+  claim series.required == old series.required
   claim if succeeds { has_withdrawn_as_announced(old series, series) }
   claim if succeeds { no_piped_answer_was_bad() }
-  claim every i in 0..series.blanks.size {
-    series.blanks[i] is none or series.blanks[i] == (old series).blanks[i]
+  claim every slot: Slot {
+    series.mass(slot) is none or series.mass(slot) == (old series).mass(slot)
   }
 
   // The weighing that's chosen is the one on the line that was picked.
