@@ -7,7 +7,7 @@ import ./dialog
 import ./refusals { no_piped_answer_was_bad }
 import ./report { short }
 import ./series { Closed, Mass, ReadingCount, Series, Slot, Weighing }
-import ./withdrawal { announce_withdrawal, offer_withdrawal }
+import ./withdrawal { announce_withdrawal, has_withdrawn_each_announced, offer_withdrawal }
 import ./wording
 
 const closing_question = "Close the series? (y, or w to withdraw a weighing)"
@@ -46,11 +46,7 @@ fn weigh(edit series: Series, slot: Slot, kind: Kind, volume: TestVolume) {
   }
 
   // A weighing only changes by being recorded or withdrawn.
-  claim if succeeds {
-    series.withdrawals == old series.withdrawals + announce_withdrawal.calls.size
-      and every announce_withdrawal(gone) returned _ { series.mass(gone.slot) is none }
-  }
-
+  claim if succeeds { has_withdrawn_each_announced(old series, series) }
   claim if succeeds {
     every other: Slot {
       series.mass(other) == (old series).mass(other)
@@ -91,88 +87,42 @@ fn weigh(edit series: Series, slot: Slot, kind: Kind, volume: TestVolume) {
   series.record(slot, mass)
 }
 
-spec fn has_allowed_blanks(series: Series, volume: TestVolume) -> Bool {
-  every at: Size {
-    (series.mass(:blank(at)) else 0) <= assessment.max_loss(volume)
-  }
-}
-
-spec fn mass_to_repeat(series: Series, slot: Slot) -> Mass? {
-  if series.expected_source(slot) is some(source) { series.mass(source) } else { none }
-}
-
-spec fn is_empty_or_recorded(slot: Slot, mass: Mass?) -> Bool {
-  mass is none
-    or any Series.record(_, filled, recorded) returned _ { filled == slot and mass == recorded }
-}
-
-// The mass was recorded in that slot, and after every withdrawal from it.
-spec fn stands(slot: Slot, mass: Mass) -> Bool {
-  is_empty_or_recorded(slot, mass) and after announce_withdrawal(gone) returned _ {
-    gone.slot != slot or is_empty_or_recorded(slot, mass)
-  }
-}
-
 // The series closes before any result is shown, so the verdict can't guide a withdrawal.
 pub fn weigh_series(required: ReadingCount, kind: Kind, volume: TestVolume) -> Closed {
-  claim if succeeds { result.readings.size == required }
+  // The series is complete, and the technician said yes to closing it.
+  claim if succeeds { result.readings.size == required and was_closed_with_yes() }
+
+  // Nothing got through that should have been refused.
+  claim if succeeds { no_piped_answer_was_bad() }
   claim if succeeds {
     every loss in result.blanks { assessment.is_allowed_loss(loss, volume) }
   }
 
-  claim if succeeds { no_piped_answer_was_bad() }
-  claim if succeeds { result.withdrawals == announce_withdrawal.calls.size }
-  claim if succeeds {
-    last dialog.ask(asked) returned answer
-      and asked == closing_question
-      and dialog.yes_or_no(answer) == true
+  // Only an answer is recorded, and an s can't bring in a mass that doesn't belong.
+  claim before Series.record(series, slot, mass) {
+    was_just_entered(series, slot, mass, kind, volume)
   }
 
-  // Whatever the question, w leads to the menu, and no answer is read in any other way.
+  claim before Series.record(series, slot, mass) { is_typed_or_fair_copy(series, slot, mass) }
+
+  // The result has only what was recorded and not withdrawn, and it counts each withdrawal.
+  claim if succeeds {
+    every slot: Slot { stands(slot, result.mass(slot)) }
+  }
+
+  claim if succeeds { result.withdrawals == announce_withdrawal.calls.size }
+
+  // Whatever the question, w leads to the menu, and only the menu withdraws.
   claim after dialog.ask(_) returned answer {
     if answers.is_withdrawal(answer) { offer_withdrawal called }
   }
 
-  claim never uses dialog.confirm except [offer_withdrawal]
   claim never uses Series.withdraw except [offer_withdrawal]
+
+  // No answer is read in a way that the claims above would miss.
+  claim never uses dialog.confirm except [offer_withdrawal]
   claim never uses Stdin except [dialog.ask, dialog.choose, dialog.confirm]
   claim never uses Terminal except [dialog.ask, dialog.choose, dialog.confirm, Terminal.is_terminal]
-
-  // Each mass in the result was recorded in its slot, and after every withdrawal from that slot.
-  claim if succeeds {
-    every slot: Slot { is_empty_or_recorded(slot, result.mass(slot)) }
-  }
-
-  claim if succeeds {
-    after announce_withdrawal(gone) returned _ {
-      is_empty_or_recorded(gone.slot, result.mass(gone.slot))
-    }
-  }
-
-  // What's recorded is the latest answer, and the question was about that slot and this volume.
-  // Blanks are held to this volume's own limit, and to no tighter one. An s stands for the last
-  // mass of the same kind.
-  claim before Series.record(series, slot, mass) {
-    last dialog.ask(asked) returned answer
-      and asked == question_for(series, slot, kind, volume)
-      and mass
-        == if answers.is_repeat(answer) {
-          mass_to_repeat(series, slot)
-        } else if slot is :reading(_) {
-          answers.reading(answer)
-        } else {
-          answers.blank(answer, assessment.max_loss(volume))
-        }
-  }
-
-  // An s never takes a mass of the other kind, another series' mass or a withdrawn one.
-  claim before Series.record(series, slot, mass) {
-    last dialog.ask(_) returned answer
-      and (not answers.is_repeat(answer)
-        or (series.expected_source(slot) is some(source)
-          and (source is :reading(_)) == (slot is :reading(_))
-          and stands(source, mass)))
-  }
 
   var series = Series.new(required)
   loop {
@@ -200,5 +150,65 @@ pub fn weigh_series(required: ReadingCount, kind: Kind, volume: TestVolume) -> C
       some(false) => offer_withdrawal(edit series)
       none => dialog.refuse("Enter y to close the series, or w to withdraw a weighing.")
     }
+  }
+}
+
+// The rest of this file defines the terms of the claims above.
+
+spec fn was_closed_with_yes() -> Bool {
+  last dialog.ask(asked) returned answer
+    and asked == closing_question
+    and dialog.yes_or_no(answer) == true
+}
+
+spec fn has_allowed_blanks(series: Series, volume: TestVolume) -> Bool {
+  every at: Size {
+    (series.mass(:blank(at)) else 0) <= assessment.max_loss(volume)
+  }
+}
+
+spec fn mass_to_repeat(series: Series, slot: Slot) -> Mass? {
+  if series.expected_source(slot) is some(source) { series.mass(source) } else { none }
+}
+
+// The mass is the latest answer, and the question was about that slot and this volume. Blanks are
+// held to this volume's own limit, and to no tighter one.
+spec fn was_just_entered(
+  series: Series,
+  slot: Slot,
+  mass: Mass,
+  kind: Kind,
+  volume: TestVolume,
+) -> Bool {
+  last dialog.ask(asked) returned answer
+    and asked == question_for(series, slot, kind, volume)
+    and if answers.is_repeat(answer) {
+      mass_to_repeat(series, slot) == mass
+    } else {
+      match slot {
+        :reading(_) => answers.reading(answer) == mass
+        :blank(_) => answers.blank(answer, assessment.max_loss(volume)) == mass
+      }
+    }
+}
+
+// If the latest answer is s, its mass isn't of the other kind, from another series or withdrawn.
+spec fn is_typed_or_fair_copy(series: Series, slot: Slot, mass: Mass) -> Bool {
+  last dialog.ask(_) returned answer
+    and (not answers.is_repeat(answer)
+      or (series.expected_source(slot) is some(source)
+        and (source is :reading(_)) == (slot is :reading(_))
+        and stands(source, mass)))
+}
+
+spec fn is_empty_or_recorded(slot: Slot, mass: Mass?) -> Bool {
+  mass is none
+    or any Series.record(_, filled, recorded) returned _ { filled == slot and mass == recorded }
+}
+
+// Unless the slot is empty, its mass was recorded there, and after every withdrawal from it.
+spec fn stands(slot: Slot, mass: Mass?) -> Bool {
+  is_empty_or_recorded(slot, mass) and after announce_withdrawal(gone) returned _ {
+    gone.slot != slot or is_empty_or_recorded(slot, mass)
   }
 }

@@ -29,14 +29,18 @@ pub fn announce_withdrawal(gone: Weighing) {
   dialog.say("{wording.name_and_mass(gone)} is withdrawn.")
 }
 
-// Each weighing that was announced as withdrawn has gone and is counted, and no other has gone.
-spec fn has_withdrawn_as_announced(before: Series, after: Series) -> Bool {
+// Each weighing that was announced as withdrawn has gone, and the count is of just those.
+pub spec fn has_withdrawn_each_announced(before: Series, after: Series) -> Bool {
   after.withdrawals == before.withdrawals + announce_withdrawal.calls.size
-    and (every announce_withdrawal(gone) returned _ { after.mass(gone.slot) is none })
-    and (every slot: Slot {
-      after.mass(slot) == before.mass(slot)
-        or any announce_withdrawal(gone) returned _ { gone.slot == slot }
-    })
+    and every announce_withdrawal(gone) returned _ { after.mass(gone.slot) is none }
+}
+
+// That holds, and no other slot has changed.
+spec fn has_withdrawn_as_announced(before: Series, after: Series) -> Bool {
+  has_withdrawn_each_announced(before, after) and every slot: Slot {
+    after.mass(slot) == before.mass(slot)
+      or any announce_withdrawal(gone) returned _ { gone.slot == slot }
+  }
 }
 
 // Withdraws a weighing and its copies.
