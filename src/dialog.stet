@@ -9,7 +9,8 @@ import tasks
 import terminal { NoTerminal }
 import unicode
 import extra/prompt
-import ./keyboard { Typed, TypedAhead, Watcher }
+import ./keyboard { Typed, Watcher }
+import ./line_ends { CrToLf }
 
 // `key` is what to type for this choice where there's no terminal.
 pub data Choice { key: Text, name: Text, detail: Text }
@@ -37,6 +38,13 @@ pub LineCounter is InputLines {
 pub data Refused { line_number: Size }
 
 const not_utf8_hint = "That isn't UTF-8 text."
+
+// How long a program such as tee gets to pass the output on, so that a question comes below it.
+const output_delay = 200ms
+
+// A question ends at once at Ctrl-C, unless it's stuck writing to the terminal. After this long the
+// signal kills the program instead, as it does in the line editor.
+const ctrl_c_grace = 5s
 
 pub fn say(message: Str) { io.print_error(message) }
 
@@ -126,14 +134,22 @@ pub fn confirm_after_output(question: Str) -> Bool {
   if Terminal.is_terminal(:output) { return confirm(question) }
   if not Terminal.is_terminal(:input) { return confirm_plainly(question) }
 
-  // Ctrl-C is a signal here, and is caught so that it ends the check as it does in the editor.
-  (answer, signal) = sockets.until_signal([:int], 5s, () => {
-    _ = tasks.sleep(200ms)  // This lets the question come below the output.
-    with Stdin = TypedAhead {} {
-      some(confirm_plainly(question))
-    } catch io.Error { reason: :canceled, .. } {
-      none
-    }
+  confirm_below_piped_output(question)
+}
+
+// Asks as a plain line, at a terminal that the output may still be on its way to.
+fn confirm_below_piped_output(question: Str) -> Bool {
+  until_ctrl_c(() => {
+    _ = tasks.sleep(output_delay)
+    with Stdin = CrToLf {} { confirm_plainly(question) }
+  })
+}
+
+// Outside the line editor Ctrl-C is a signal. This catches it, so that it ends the check in the
+// same way, even if an answer comes with it.
+fn until_ctrl_c(question: fn() -> Bool fails Interrupted | Refused | io.Error) -> Bool {
+  (answer, signal) = sockets.until_signal([:int], ctrl_c_grace, () => {
+    some(question()) catch io.Error { reason: :canceled, .. } { none }
   })
 
   if signal is not none { fail Interrupted {} }

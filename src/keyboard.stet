@@ -1,6 +1,5 @@
-// The bytes that come from a terminal, on their way to a question.
+// Watches the bytes that come from a terminal, to tell whether an answer was UTF-8.
 import screen_io { ScreenIo }
-import system { Stdin }
 
 // What has been typed or pasted at the open question.
 pub port Typed {
@@ -15,6 +14,11 @@ pub port Typed {
   is_bad_line() readonly -> Bool
 }
 
+// The terminal sends these around a paste. A line end between them isn't Enter, and a pause there
+// loses nothing, since the editor waits for the whole paste.
+const paste_start = "\u{1b}[200~"
+const paste_end = "\u{1b}[201~"
+
 pub shared data TypedBytes {
   bytes: List<u8> = [],
   is_pasting: Bool = false,
@@ -27,8 +31,8 @@ pub TypedBytes is Typed {
   fn add(edit self, bytes: [u8]) {
     for byte in bytes {
       @bytes.push(byte)
-      if @bytes.ends_with("\u{1b}[200~") { @is_pasting = true }
-      if @bytes.ends_with("\u{1b}[201~") { @is_pasting = false }
+      if @bytes.ends_with(paste_start) { @is_pasting = true }
+      if @bytes.ends_with(paste_end) { @is_pasting = false }
     }
   }
 
@@ -60,29 +64,6 @@ pub Watcher is ScreenIo {
       :closed | :timed_out | :canceled | :malformed => Typed.pause()
     }
 
-    answer
-  }
-}
-
-// The terminal leaves Enter as a CR if it was typed ahead while the line editor was open. This
-// wraps Stdin, so that it still ends a plain line.
-pub data TypedAhead {}
-
-fn as_line_end(byte: u8) -> u8 {
-  if byte == '\r' { '\n' } else { byte }
-}
-
-pub TypedAhead is Stdin {
-  forward open_file, stat_file
-
-  fn read(self, max_bytes: Int) -> Stdin.read {
-    answer = Stdin.read(max_bytes)
-    if answer is :ok(bytes) { :ok(bytes.map(as_line_end)) } else { answer }
-  }
-
-  fn read_into(self, edit into: [u8]) -> Stdin.read_into {
-    answer = Stdin.read_into(edit into)
-    for edit byte in into { byte = as_line_end(byte) }
     answer
   }
 }
