@@ -9,7 +9,7 @@ import tasks
 import terminal { NoTerminal }
 import unicode
 import extra/prompt
-import ./keyboard { Typed, Watcher }
+import ./keyboard { Typed, WatchedScreen }
 import ./line_ends { CrToLf }
 
 // `key` is what to type for this choice where there's no terminal.
@@ -63,9 +63,9 @@ pub spec fn no_piped_answer_was_refused() -> Bool {
   Terminal.is_terminal(:input) returned true or refuse never called
 }
 
-// Asks with `f` until the line is UTF-8, which it can only tell if `f` reads through a Watcher.
+// Asks with `f` until the line is UTF-8. `f` only gets a watched screen, so no byte goes unseen.
 // Returns none if there's no terminal to ask on. Answers that are piped in always come first.
-fn on_terminal<R: Owned>(f: fn(terminal.PromptIo) -> R fails Interrupted) -> R? {
+fn on_terminal<R: Owned>(f: fn(WatchedScreen) -> R fails Interrupted) -> R? {
   claim if succeeds { no_piped_answer_was_refused() }
 
   if not Terminal.is_terminal(:input) { return none }
@@ -75,7 +75,7 @@ fn on_terminal<R: Owned>(f: fn(terminal.PromptIo) -> R fails Interrupted) -> R? 
 
     Typed.clear()
     answer: R? = terminal.prompt(screen => {
-      some(f(screen)) catch e {
+      some(f(WatchedScreen(screen))) catch e {
         if Typed.is_bad_line() { none } else { fail e }
       }
     }) catch NoTerminal(_) {
@@ -97,9 +97,8 @@ fn read_line(question: Str) -> Text {
 pub fn ask(question: Str) -> Text {
   claim if succeeds { no_piped_answer_was_refused() }
 
-  answer = on_terminal(screen => with ScreenIo = screen, ScreenIo = Watcher {} {
-    read_line(question)
-  }) else return ask_plainly(question)
+  answer = on_terminal(screen => with ScreenIo = screen { read_line(question) })
+    else return ask_plainly(question)
 
   unicode.trim(answer)
 }
@@ -120,9 +119,8 @@ pub fn confirm(question: Str) -> Bool {
   claim if succeeds { no_piped_answer_was_refused() }
   claim if succeeds { refuse called or yes_or_no never returned none }
 
-  on_terminal(screen => with ScreenIo = screen, ScreenIo = Watcher {} {
-    prompt.confirm(question, none)
-  }) else confirm_plainly(question)
+  on_terminal(screen => with ScreenIo = screen { prompt.confirm(question, none) })
+    else confirm_plainly(question)
 }
 
 // Asks for a yes or a no once standard output has been written to. A program such as tee may pass
@@ -167,7 +165,7 @@ pub fn choose(question: Str, choices: [Choice]) -> Pick? {
   // detail. So the lines are just the names, and the details go above them, two to a row.
   rows = choices.chunks(2).map(pair => pair.map(choice => choice.label()))
   heading = "{unicode.format_table(rows, [])}{question} (Esc for none)"
-  on_terminal(screen => with ScreenIo = screen, ScreenIo = Watcher {} { select(heading, choices) })
+  on_terminal(screen => with ScreenIo = screen { select(heading, choices) })
     else choose_plainly(question, choices)
 }
 

@@ -1,5 +1,7 @@
 // Watches the bytes that come from a terminal, to tell whether an answer was UTF-8.
+import colors
 import screen_io { ScreenIo }
+import terminal
 
 // What has been typed or pasted at the open question.
 pub port Typed {
@@ -48,22 +50,60 @@ pub TypedBytes is Typed {
 }
 
 // extra/prompt drops or replaces bytes that aren't UTF-8, so its answer can't show that a line had
-// any. This wraps the terminal's ScreenIo, and tells `Typed` of all that's read.
-pub data Watcher {}
+// any. This passes each call on to the terminal's screen, and tells `Typed` of all that's read.
+pub type WatchedScreen { screen: read terminal.PromptIo }
 
-pub Watcher is ScreenIo {
-  forward size, palette, is_full_screen, hold, release, draw, write, wait_for_resize, suspend
+pub fn WatchedScreen.new(screen: terminal.PromptIo) -> WatchedScreen { WatchedScreen { screen } }
 
+pub WatchedScreen is ScreenIo {
   fn read(self, max_bytes: Size) -> ScreenIo.read {
     // A menu or a yes-or-no question stays open at an Enter that it can't use, so this ends it.
     if Typed.is_bad_line() { return :closed }
 
-    answer = ScreenIo.read(max_bytes)
+    answer = with ScreenIo = @screen { ScreenIo.read(max_bytes) }
     match answer {
       :bytes(bytes) => Typed.add(bytes)
       :closed | :timed_out | :canceled | :malformed => Typed.pause()
     }
 
     answer
+  }
+
+  // The rest are passed on by hand, since `forward` would need each question to have the bare
+  // screen.
+  fn size(self) -> (Int, Int) {
+    with ScreenIo = @screen { ScreenIo.size() }
+  }
+
+  fn palette(self) -> colors.ColorSupport {
+    with ScreenIo = @screen { ScreenIo.palette() }
+  }
+
+  fn is_full_screen(self) -> Bool {
+    with ScreenIo = @screen { ScreenIo.is_full_screen() }
+  }
+
+  fn hold(self) {
+    with ScreenIo = @screen { ScreenIo.hold() }
+  }
+
+  fn release(self) {
+    with ScreenIo = @screen { ScreenIo.release() }
+  }
+
+  fn draw(self, text: Str) -> ScreenIo.draw {
+    with ScreenIo = @screen { ScreenIo.draw(text) }
+  }
+
+  fn write(self, text: Str) {
+    with ScreenIo = @screen { ScreenIo.write(text) }
+  }
+
+  fn wait_for_resize(self) -> ScreenIo.wait_for_resize {
+    with ScreenIo = @screen { ScreenIo.wait_for_resize() }
+  }
+
+  fn suspend(self) -> ScreenIo.suspend {
+    with ScreenIo = @screen { ScreenIo.suspend() }
   }
 }
