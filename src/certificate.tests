@@ -38,9 +38,3 @@ test "a variable check has a line for each volume, with its own result and the p
       + "100.0862,0.087,0.8,0.130,0.3,within,FAIL",
   ]
 }
-
-test "neither kind's header is taken for the other's" {
-  kind = each(Kind.all)
-  found = each(Kind.all)
-  expect starts_with_header(header(found), kind) == (found == kind)
-}

@@ -9,6 +9,7 @@ import terminal
 import ./accuracy { Verdict }
 import ./assessment { Check, Kind }
 import ./certificate
+import ./certificate_file
 import ./dialog
 import ./keyboard
 import ./refusals
@@ -17,15 +18,15 @@ import ./series { ReadingCount }
 import ./session
 
 // No file is changed unless the technician has confirmed a verdict.
-claim before certificate.save(_, _, _) { last confirm_verdict returned true }
-claim never uses files except [certificate.check_file, certificate.save]
+claim before certificate_file.save(_, _, _) { last confirm_verdict returned true }
+claim never uses files except [certificate_file.check, certificate_file.save]
 
 // Nothing is asked until the file has passed its check, and no other file is saved to.
-claim before dialog.ask(_) { certificate.check_file returned _ }
-claim before certificate.save(file, kind, _) { certificate.check_file(file, kind) returned _ }
+claim before dialog.ask(_) { certificate_file.check returned _ }
+claim before certificate_file.save(file, kind, _) { certificate_file.check(file, kind) returned _ }
 
 // What's saved is the certificate of the check that they confirmed, and it's saved only once.
-claim before certificate.save(_, kind, saved) {
+claim before certificate_file.save(_, kind, saved) {
   last confirm_verdict(confirmed) returned true
     and last certificate.lines(certified, _) returned lines
     and certified == confirmed
@@ -33,10 +34,10 @@ claim before certificate.save(_, kind, saved) {
     and kind == confirmed.setup.kind()
 }
 
-claim before certificate.save(_, _, _) { certificate.save never returned _ }
+claim before certificate_file.save(_, _, _) { certificate_file.save never returned _ }
 
 // Unless a person types at a terminal, nothing is saved once an answer has been refused.
-claim before certificate.save(_, _, _) { refusals.no_piped_answer_was_bad() }
+claim before certificate_file.save(_, _, _) { refusals.no_piped_answer_was_bad() }
 
 // They're only asked once that check's report has been printed.
 claim before confirm_verdict(check) { last show_report(shown) returned _ and shown == check }
@@ -94,14 +95,14 @@ fn confirm_verdict(check: Check) -> Bool {
 
 // A full disk or a locked file shouldn't cost the technician a whole series, so they can try again.
 fn save_with_retries(file: Path, kind: Kind, lines: Str) {
-  claim if succeeds { certificate.save returned _ }
+  claim if succeeds { certificate_file.save returned _ }
 
   loop {
     // The answer to "Try again?" can be refused too, and then a piped check makes no further try.
     invariant dialog.no_piped_answer_was_refused()
 
     {
-      certificate.save(file, kind, lines)
+      certificate_file.save(file, kind, lines)
       return dialog.say("The certificate is saved in {file.text()}.")
     } catch e {
       dialog.say("This certificate couldn't be saved: {e}\n{lines}")
@@ -119,14 +120,14 @@ fn default_file(kind: Kind) -> Path {
 }
 
 fn run(options: Options) -> Verdict {
-  claim if succeeds { certificate.save returned _ }
+  claim if succeeds { certificate_file.save returned _ }
   claim if succeeds {
     last confirm_verdict(confirmed) returned true and result == confirmed.verdict()
   }
 
   kind: Kind = if options.variable { :variable } else { :fixed }
   file = options.certificates?.path() else default_file(kind)
-  certificate.check_file(file, kind)
+  certificate_file.check(file, kind)
 
   check = session.check_pipette(options.readings, kind)
   show_report(check)
@@ -156,7 +157,7 @@ fn main() -> u8 {
         3,
         "pipette-check: line {refused.line_number} was refused, so no certificate was saved",
       )
-      certificate.Unusable(problem) =>
+      certificate_file.Unusable(problem) =>
         io.report(3, "pipette-check: no certificate was saved: {problem}")
       io.Error(error) => io.report(3, "pipette-check: no certificate was saved: {error}")
       system.FsError(error) => io.report(3, "pipette-check: the terminal failed: {error}")
