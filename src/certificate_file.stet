@@ -76,7 +76,7 @@ fn starts_with_header(start: [u8], kind: Kind) -> Bool {
 
 // Returns what has to come before a certificate: the header in an empty file, and a line end after
 // a line that has none.
-fn lead_in(log: io.Appender, kind: Kind) -> Str {
+fn lead_in(log: io.Appender, kind: Kind) -> Text {
   if log.size == 0 { return header(kind) }
 
   last = log.file.read_exact(log.size - 1, 1) else fail log.file.error(:changed)
