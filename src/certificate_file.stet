@@ -7,7 +7,7 @@ import ./assessment { Kind }
 import ./certificate { header }
 
 const byte_order_mark = "\u{feff}"
-const open_to_all = 0o1002  // The mode of a folder that's sticky, and that anyone can write.
+const lock_wait = 10s  // How long a save waits for another run to finish with the file.
 
 pub type Unusable = no_folder(file: Text, reason: FsError) | wrong_header(file: Text)
 
@@ -38,7 +38,7 @@ pub fn check(file: Path, kind: Kind) {
 fn check_folder(file: Path) {
   target = file_details.resolve_link(file) catch e {
     // A link into a missing folder is reported as denied too, whatever the permissions are.
-    is_missing = e.reason is :denied and not may_be_planted(file)
+    is_missing = e.reason is :denied and not is_link_really_denied(file)
     fail Unusable.no_folder(file.display(), if is_missing { :missing } else { e.reason })
   }
 
@@ -48,11 +48,17 @@ fn check_folder(file: Path) {
   }
 }
 
-// A save really is denied another user's link in a folder such as /tmp.
-fn may_be_planted(link: Path) -> Bool {
+// Whether the system would refuse to follow this link, wherever it leads. It does if the link's own
+// folder is closed to us, or if another user put it in a folder such as /tmp.
+fn is_link_really_denied(link: Path) -> Bool {
   :ok(folder) = FileInfo.open_parent(link, :read) else return true
-  (file_details.metadata_of(folder).mode & open_to_all) == open_to_all
+  is_shared_folder(file_details.metadata_of(folder).mode)
     and file_details.metadata(link, follow: false)?.user != Process.user()
+}
+
+fn is_shared_folder(mode: Int) -> Bool {
+  sticky_and_open_to_all = 0o1002
+  (mode & sticky_and_open_to_all) == sticky_and_open_to_all
 }
 
 fn check_header(file: io.File, kind: Kind) {
@@ -103,6 +109,18 @@ fn add_to_file(edit log: io.Appender, kind: Kind, certificate: Str) {
   log.sync()
 }
 
+// A stream such as /dev/stdout has no first line to check, and gets the header each time.
+fn add_to_stream(stream: Path, kind: Kind, certificate: Str) {
+  io.append_lines(stream, certificate, header(kind), wait: lock_wait)
+}
+
+// Opens the file and takes its lock. Returns none if it turns out to be a stream in /dev.
+fn lock_unless_stream(file: Path) -> io.Appender? {
+  some(io.open_appender(file, wait: lock_wait)) catch e {
+    if e.reason is :not_file and file.display().starts_with("/dev/") { none } else { fail e }
+  }
+}
+
 pub fn save(file: Path, kind: Kind, certificate: Str) {
   // Just this certificate is saved, once, and in no other file.
   claim never uses files except [io.open_appender, add_to_file, io.append_lines]
@@ -119,11 +137,6 @@ pub fn save(file: Path, kind: Kind, certificate: Str) {
   claim add_to_file.calls.size + io.append_lines.calls.size <= 1
   claim if succeeds { add_to_file returned _ or io.append_lines returned _ }
 
-  var log = io.open_appender(file, wait: 10s) catch e {
-    // A stream such as /dev/stdout has no first line to check, and gets the header each time.
-    if e.reason is not :not_file or not file.display().starts_with("/dev/") { fail e }
-    return io.append_lines(file, certificate, header(kind), wait: 10s)
-  }
-
+  var log = lock_unless_stream(file) else return add_to_stream(file, kind, certificate)
   add_to_file(edit log, kind, certificate)
 }
