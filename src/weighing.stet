@@ -31,6 +31,8 @@ fn question_for(series: Series, slot: Slot, kind: Kind, volume: TestVolume) -> T
 fn repeat_last(edit series: Series, slot: Slot) {
   proved require series.next_slot() == slot
 
+  claim if succeeds { no_piped_answer_was_bad() }
+
   mass = series.repeat(slot) else return dialog.refuse(repeat_hint)
   dialog.say("Taken as {wording.mass(Weighing { slot, mass })}.")
 }
@@ -103,7 +105,7 @@ pub fn weigh_series(required: ReadingCount, kind: Kind, volume: TestVolume) -> C
     was_just_entered(series, slot, mass, kind, volume)
   }
 
-  claim before Series.record(series, slot, mass) { is_typed_or_fair_copy(series, slot, mass) }
+  claim before Series.record(series, slot, mass) { repeats_only_what_stands(series, slot, mass) }
 
   // The result has only what was recorded and not withdrawn, and it counts each withdrawal.
   claim if succeeds {
@@ -193,7 +195,7 @@ spec fn was_just_entered(
 }
 
 // If the latest answer is s, its mass isn't of the other kind, from another series or withdrawn.
-spec fn is_typed_or_fair_copy(series: Series, slot: Slot, mass: Mass) -> Bool {
+spec fn repeats_only_what_stands(series: Series, slot: Slot, mass: Mass) -> Bool {
   last dialog.ask(_) returned answer
     and (not answers.is_repeat(answer)
       or (series.expected_source(slot) is some(source)
