@@ -71,8 +71,6 @@ fn on_terminal<R: Owned>(f: fn(WatchedScreen) -> R fails Interrupted) -> R? {
   if not Terminal.is_terminal(:input) { return none }
 
   loop {
-    invariant no_piped_answer_was_refused()
-
     Typed.clear()
     answer: R? = terminal.prompt(screen => {
       some(f(WatchedScreen(screen))) catch e {

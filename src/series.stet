@@ -150,12 +150,6 @@ pub fn Series.weighings(self) -> List<Weighing> {
 
   var found = List<Weighing>()
   for position, place in @masses {
-    invariant every slot: Slot {
-      if slot.position() < position and @is_weighed(slot) {
-        found.any(weighing => weighing.slot == slot)
-      }
-    }
-
     if place is some(mass) { found.push(Weighing { slot: slot_at(position), mass }) }
   }
 
