@@ -1,7 +1,8 @@
-// The terminal leaves Enter as a CR if it was typed ahead while the line editor was open.
+// Lets an answer that was typed ahead be read as a plain line.
 import system { Stdin }
 
-// Wraps Stdin, so that such a CR still ends a plain line.
+// The terminal leaves Enter as a CR if it was typed ahead while the line editor was open. This
+// wraps Stdin, so that it still ends a plain line.
 pub data CrToLf {}
 
 fn as_line_end(byte: u8) -> u8 {
